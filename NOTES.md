@@ -1,0 +1,28 @@
+# Notes
+
+## Open questions about the spec
+- Is a FILE such as `a.txt/b`, where `a.txt` is a file, `missing` or `unreadable`? No such file
+  exists, so it's `missing`.
+- Does a `use` count against `unused` if it's in the section that it names, or below it? The spec
+  says "no `use` names", so it does, and that `use` is then reported as `unknown`.
+- What if the output can't be written? The spec lists no such failure. It's `error: unwritable`, with
+  exit code 1.
+
+## Rules that must always hold
+1. What I weigh for a mix adds up to that mix's weight, to the tenth of a gram.
+2. Each weight is its exact share rounded down, or a tenth more. Spare tenths go to the largest
+   remainders, earliest first.
+3. I make exactly as much of a preferment as the other mixes use, so the ingredients add up to the
+   dough weight that I asked for.
+4. The overall formula lists each ingredient once, with all of its weight, and never counts a
+   preferment as an ingredient.
+5. The flours' percentages add up to 100.0, and every other percentage is of that same total flour.
+6. A formula with a mistake gives me no weights, just one line that names the first mistake.
+
+## Other rules that a user would notice
+- There are no options. `--help` alone is a `usage` error, and `-` is a file's name.
+- Only LF and CRLF end a line. Any other CR, like any other control character or Unicode space, is an
+  ordinary character, which a name may hold and which is printed as it is.
+- Only one byte order mark is dropped. It counts toward the input's size limit.
+- A number may have any count of leading zeros. A well-formed PERCENT that's too large is `range`
+  however long it is, but one with four decimals is `syntax`, even if they're zeros.
