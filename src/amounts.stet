@@ -1,0 +1,35 @@
+// The numbers that a baker writes, and their limits.
+
+pub type Grams = Decimal(1)
+pub type DoughWeight = Grams where 0.1 <= it <= 1_000_000
+
+// An item's percentage, as it's written in a formula.
+pub type Percent = Decimal(3)
+pub type ItemPercent = Percent where 0.001 <= it <= 10_000
+
+fn is_digits(text: Str) -> Bool {
+  not text.is_empty() and text.bytes.all(byte => byte.is_digit())
+}
+
+// Tests for digits, which may be followed by a point and up to `max_decimals` more. A Decimal's own
+// `read` isn't enough, since it also takes signs, exponents and a bare point.
+fn is_number(text: Str, max_decimals: Int) -> Bool {
+  (whole, some(decimals)) = text.cut('.') else return is_digits(text)
+  is_digits(whole) and is_digits(decimals) and decimals.size <= max_decimals
+}
+
+// Returns none if the text is malformed or out of range.
+pub fn read_dough_weight(text: Str) -> DoughWeight? {
+  if not is_number(text, max_decimals: 1) { return none }
+  DoughWeight.of(try Grams.read(text))
+}
+
+// Tests only how a percentage is written, and not its range.
+pub fn is_percent(text: Str) -> Bool { is_number(text, max_decimals: 3) }
+
+// Returns none if the percentage is out of range.
+pub fn read_percent(text: Str) -> ItemPercent? {
+  require is_percent(text)
+
+  ItemPercent.of(try Percent.read(text))
+}
