@@ -1,0 +1,43 @@
+test "a line of spaces, tabs and a comment is blank" {
+  expect read_line(each("", " \t ", "# [dough]", "\t# one # two")) == :blank
+}
+
+test "a header holds a name" {
+  expect read_line("[dough]") == :header("dough")
+  expect read_line(" [rye \t sour]\t# overnight") == :header("rye sour")
+}
+
+test "an item has a kind, a percentage and a name" {
+  expect read_line("flour 100 wheat") == :item(:flour, "100", "wheat")
+  expect read_line("\tadd  2.5\tsea   salt #fine") == :item(:add, "2.5", "sea salt")
+  expect read_line("use 20 pâte fermentée#old") == :item(:use, "20", "pâte fermentée")
+}
+
+test "malformed headers" {
+  line =
+    each("[", "]", "[]", "[ ]", "[ a]", "[a\t]", "[a", "a]", "[[a]]", "[a][b]", "[a] b", "[a#]")
+  expect read_line(line) is none
+}
+
+test "malformed items" {
+  line = each(
+    "flour",
+    "flour 100",
+    "flour 100 # wheat",
+    "flour wheat",
+    "flour 100% wheat",
+    "flour 1.0000 wheat",
+    "Flour 100 wheat",
+    "water 70 tap",
+    "use 20 [levain]",
+    "add 1 a]b",
+  )
+  expect read_line(line) is none
+}
+
+test "only spaces and tabs separate words" {
+  other = each("\r", "\u{b}", "\u{c}", "\u{a0}")
+  expect read_line(other) is none
+  expect read_line("add{other}2 salt") is none
+  expect read_line("add 2 {other}salt{other}") == :item(:add, "2", "{other}salt{other}")
+}
