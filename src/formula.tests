@@ -1,0 +1,83 @@
+const dough = "[dough]\nflour 100 wheat\n"
+
+// Says how a formula is refused, as in "3 syntax", or "ok" if it isn't.
+fn verdict(input: [u8]) -> Text {
+  _ = read(input) catch e {
+    return match e {
+      BadLine(bad) => "{bad.line_number} {bad.mistake.word}"
+      Failure(failure) => Text(failure.word)
+    }
+  }
+
+  "ok"
+}
+
+test "sections and items keep their order and their physical lines" {
+  formula = read("\u{feff}[dough]\r\nflour 100 rye\n\n# soaked\nuse 2.5 seeds\n[seeds]\nadd 1 flax")
+  expect formula.sections == [
+    Section {
+      line_number: 1,
+      name: "dough",
+      items: [
+        Item { line_number: 2, kind: :flour, percent: 100, name: "rye" },
+        Item { line_number: 5, kind: :use, percent: 2.5, name: "seeds" },
+      ],
+    },
+    Section {
+      line_number: 6,
+      name: "seeds",
+      items: [Item { line_number: 7, kind: :add, percent: 1, name: "flax" }],
+    },
+  ]
+}
+
+test "invalid UTF-8 comes before any line's mistake, even in a comment" {
+  // A stray byte, an overlong form, a surrogate, a code past U+10FFFF and a character cut short.
+  bad: List<u8> = each([0xff], [0xc0, 0x80], [0xed, 0xa0, 0x80], [0xf4, 0x90, 0x80, 0x80], [0xc3])
+  expect verdict(concat(["nonsense\n#", bad])) == "encoding"
+}
+
+test "a file without sections is empty" {
+  expect verdict(each("", "\u{feff}", "\n# nothing\r\n")) == "empty"
+}
+
+test "only a leading byte order mark is dropped" {
+  expect verdict("\u{feff}\u{feff}{dough}") == "1 syntax"
+  expect verdict("\n\u{feff}{dough}") == "2 syntax"
+}
+
+test "a CR alone doesn't end a line" {
+  expect verdict("[dough]\rflour 100 wheat") == "1 syntax"
+  expect read("[dough]\nflour 100 wheat\r").sections[0].items[0].name == "wheat\r"
+}
+
+test "an item before any section is a syntax mistake, whatever its range" {
+  expect verdict("\nflour {each("100", "0")} wheat\n{dough}") == "2 syntax"
+}
+
+test "a line's mistakes come in the order syntax, range, duplicate, conflict" {
+  expect verdict("{dough}add 0 [salt]") == "3 syntax"
+  expect verdict("{dough}flour 0 wheat") == "3 range"
+  expect verdict("{dough}add 10001 wheat") == "3 range"
+  expect verdict("{dough}flour 1 wheat\nnonsense") == "3 duplicate"
+}
+
+test "a section's name can't be repeated, nor a kind and name within one section" {
+  expect verdict("{dough}[dough]") == "3 duplicate"
+  expect verdict("{dough}add 1 sea salt\nadd 2 sea \t salt") == "4 duplicate"
+  expect verdict("{dough}use 1 a\nuse 2 a") == "4 duplicate"
+  expect verdict("{dough}use 1 a\n[a]\nflour 100 wheat") == "ok"
+}
+
+test "names are compared byte for byte" {
+  expect verdict("{dough}add 1 Wheat\nadd 1 \u{e9}\nadd 1 e\u{301}") == "ok"
+}
+
+test "an ingredient can't be both a flour and an add" {
+  expect verdict("{dough}add 1 wheat") == "3 conflict"
+  expect verdict("{dough}add 1 malt\nuse 1 a\n[a]\nflour 100 malt") == "6 conflict"
+}
+
+test "a section may share its name with an ingredient" {
+  expect verdict("{dough}use 1 wheat\nuse 1 a\n[wheat]\nadd 1 a\n[a]\nadd 1 dough") == "ok"
+}
