@@ -62,9 +62,53 @@ fn read_sections(text: Str) -> List<Section> {
   draft.sections
 }
 
+fn Section.has_right_flour_total(self, is_first: Bool) -> Bool {
+  flours = @items.filter(item => item.kind == :flour)
+  if flours.is_empty() { return not is_first }
+  flours.sum(flour => flour.percent) == 100
+}
+
+fn Section.header_mistake(self, is_first: Bool, is_used: Bool) -> Mistake? {
+  if @items.is_empty() { return :empty }
+  if not is_first and not is_used { return :unused }
+  if not @has_right_flour_total(is_first) { return :flour_total }
+  none
+}
+
+fn used_names(sections: [Section]) -> Set<Text> {
+  var names = Set<Text>()
+  for section in sections {
+    for item in section.items {
+      if item.kind == :use { names.add(item.name) }
+    }
+  }
+
+  names
+}
+
+// The second pass, which finds the mistakes that only show once the whole file is read.
+fn check_sections(sections: [Section]) {
+  used = used_names(sections)
+  var further_down = Set.of(sections.map(section => section.name))
+  for index, section in sections {
+    further_down.swap_remove(section.name)
+    is_first = index == 0
+    if section.header_mistake(is_first, used.has(section.name)) is some(mistake) {
+      fail BadLine { line_number: section.line_number, mistake }
+    }
+
+    for item in section.items {
+      if item.kind == :use and not further_down.has(item.name) {
+        fail BadLine { line_number: item.line_number, mistake: :unknown }
+      }
+    }
+  }
+}
+
 pub fn read(input: [u8]) -> Formula {
   text = input.utf8() else fail Failure.encoding
   sections = read_sections(text)
+  check_sections(sections)
   if sections.is_empty() { fail Failure.empty }
 
   Formula { sections }

@@ -81,3 +81,41 @@ test "an ingredient can't be both a flour and an add" {
 test "a section may share its name with an ingredient" {
   expect verdict("{dough}use 1 wheat\nuse 1 a\n[wheat]\nadd 1 a\n[a]\nadd 1 dough") == "ok"
 }
+
+test "a header's mistakes come in the order empty, unused, flour-total" {
+  expect verdict("[dough]") == "1 empty"
+  expect verdict("{dough}[a]") == "3 empty"
+  expect verdict("{dough}[a]\nflour 1 rye") == "3 unused"
+  expect verdict("{dough}use 1 a\n[a]\nflour 1 rye") == "4 flour-total"
+}
+
+test "an ingredient with a section's name doesn't use that section" {
+  expect verdict("{dough}add 1 a\n[a]\nadd 1 water") == "4 unused"
+}
+
+test "flours total exactly 100" {
+  expect verdict("[dough]\nflour 80 wheat\nflour {each("19.999", "20.001")} rye") == "1 flour-total"
+  expect verdict("[dough]\nflour 99.999 wheat\nflour 0.001 rye") == "ok"
+  expect verdict("[dough]\nflour 10000 wheat\nflour 10000 rye") == "1 flour-total"
+}
+
+test "only a later section may have no flour" {
+  expect verdict("[dough]\nuse 100 a\n[a]\nflour 100 rye") == "1 flour-total"
+  expect verdict("{dough}use 1 a\n[a]\nadd 1 water") == "ok"
+}
+
+test "a use has to name a section further down" {
+  expect verdict("{dough}use 1 {each("nothing", "wheat", "dough")}") == "3 unknown"
+  expect verdict("{dough}use 1 a\n[a]\nuse 1 b\n[b]\nuse 1 a") == "7 unknown"
+}
+
+test "a section that only itself or a later one names isn't unused" {
+  expect verdict("{dough}[a]\nuse 1 a") == "4 unknown"
+  expect verdict("{dough}use 1 b\n[a]\nadd 1 water\n[b]\nuse 1 a") == "7 unknown"
+}
+
+test "the second pass goes line by line, after the whole of the first" {
+  expect verdict("{dough}use 1 nothing\n[a]") == "3 unknown"
+  expect verdict("[dough]\nuse 1 nothing") == "1 flour-total"
+  expect verdict("[dough]\n[a]\nnonsense") == "3 syntax"
+}
