@@ -1,0 +1,186 @@
+// These tests run the real main on a simulated machine.
+import server/scenarios { CommandResult, run_command }
+
+fn expect_run(arguments: Str, input: [u8], expected: CommandResult, files: [(Str, [u8])] = []) {
+  scenarios.run(main, autostart: false, files: files, () => {
+    expect run_command(arguments, input: input) == expected
+  })
+}
+
+fn refused(exit_code: Int, message: Str) -> CommandResult {
+  CommandResult { exit_code, stderr: "{message}\n" }
+}
+
+test "example: a plain dough, from a file" with scenarios {
+  input = "[dough]\nflour 100 wheat\nadd 70 water\nadd 2 salt\n"
+  stdout = """
+    [dough] 1720.0
+    flour 1000.0 wheat
+    add 700.0 water
+    add 20.0 salt
+    = overall
+    flour 1000.0 100.0% wheat
+    add 700.0 70.0% water
+    add 20.0 2.0% salt
+    = flour 1000.0
+
+    """
+  expect_run("1720 a.txt", "", CommandResult { stdout }, files: [("a.txt", input)])
+}
+
+test "example: nested preferments" with scenarios {
+  input = """
+    [dough]
+    flour 100 wheat
+    add 60 water
+    use 50 levain
+    [levain]
+    flour 100 rye
+    add 100 water
+    use 50 starter
+    [starter]
+    flour 100 rye
+    add 100 water
+
+    """
+  stdout = """
+    [dough] 2100.0
+    flour 1000.0 wheat
+    add 600.0 water
+    use 500.0 levain
+    [levain] 500.0
+    flour 200.0 rye
+    add 200.0 water
+    use 100.0 starter
+    [starter] 100.0
+    flour 50.0 rye
+    add 50.0 water
+    = overall
+    flour 1000.0 80.0% wheat
+    flour 250.0 20.0% rye
+    add 850.0 68.0% water
+    = flour 1250.0
+
+    """
+  expect_run("2100", input, CommandResult { stdout })
+}
+
+test "example: tied remainders" with scenarios {
+  input = "[batter]\nflour 100 wheat\nadd 100 water\nadd 100 milk\n"
+  stdout = """
+    [batter] 100.0
+    flour 33.4 wheat
+    add 33.3 water
+    add 33.3 milk
+    = overall
+    flour 33.4 100.0% wheat
+    add 33.3 99.7% water
+    add 33.3 99.7% milk
+    = flour 33.4
+
+    """
+  expect_run("100", input, CommandResult { stdout })
+}
+
+test "example: a starter that two mixes use" with scenarios {
+  input = """
+    [dough]
+    flour 100 wheat
+    use 20 levain
+    use 10 starter
+    [levain]
+    flour 100 wheat
+    use 100 starter
+    [starter]
+    flour 100 rye
+    add 100 water
+
+    """
+  stdout = """
+    [dough] 1300.0
+    flour 1000.0 wheat
+    use 200.0 levain
+    use 100.0 starter
+    [levain] 200.0
+    flour 100.0 wheat
+    use 100.0 starter
+    [starter] 200.0
+    flour 100.0 rye
+    add 100.0 water
+    = overall
+    flour 1100.0 91.7% wheat
+    flour 100.0 8.3% rye
+    add 100.0 8.3% water
+    = flour 1200.0
+
+    """
+  expect_run("1300", input, CommandResult { stdout })
+}
+
+test "example: comments, CRLF and a soaker without flour" with scenarios {
+  input = "# seeded\r\n[dough]\r\nflour  100 whole   wheat # fine\r\n\r\nuse 25 soaker\r\n[soaker]\r\nadd 100 flax\r\nadd 150 water"
+  stdout = """
+    [dough] 500.0
+    flour 400.0 whole wheat
+    use 100.0 soaker
+    [soaker] 100.0
+    add 40.0 flax
+    add 60.0 water
+    = overall
+    flour 400.0 100.0% whole wheat
+    add 40.0 10.0% flax
+    add 60.0 15.0% water
+    = flour 400.0
+
+    """
+  expect_run("500.0", input, CommandResult { stdout })
+}
+
+test "example: flours that miss 100" with scenarios {
+  input = "[dough]\nflour 80 wheat\nflour 19.999 rye\n"
+  expect_run("1000", input, refused(1, "line 1: flour-total"))
+}
+
+test "example: a cycle" with scenarios {
+  input = """
+    [dough]
+    flour 100 wheat
+    use 20 levain
+    [levain]
+    flour 100 rye
+    use 10 dough
+
+    """
+  expect_run("1000", input, refused(1, "line 6: unknown"))
+}
+
+test "example: rye as both a flour and an add" with scenarios {
+  input = """
+    [dough]
+    flour 100 rye
+    use 20 scald
+    [scald]
+    add 100 rye
+
+    """
+  expect_run("1000", input, refused(1, "line 5: conflict"))
+}
+
+test "example: a percent sign" with scenarios {
+  input = "# loaf\n[dough]\nflour 100% wheat\n"
+  expect_run("1000", input, refused(1, "line 3: syntax"))
+}
+
+test "example: a dough too small to hold any flour" with scenarios {
+  input = "[dough]\nflour 100 wheat\nadd 200 water\n"
+  expect_run("0.1", input, refused(1, "error: too-small"))
+}
+
+test "example: a file that doesn't exist" with scenarios {
+  expect_run("1000 none.txt", "", refused(2, "error: missing"))
+}
+
+test "example: a dough weight of zero" with scenarios {
+  input = "[dough]\nflour 100 wheat\n"
+  expect_run("0", input, refused(2, "error: usage"))
+}
