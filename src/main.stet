@@ -21,6 +21,9 @@ fn read_arguments() -> Arguments {
   dough_weight = amounts.read_dough_weight(words[0]) else fail Failure.usage
   if words.size == 1 { return Arguments { dough_weight, file: none } }
 
+  // No file has an empty name, but opening one would fail as `invalid`, and not as `missing`.
+  if words[1] == "" { fail Failure.missing }
+
   file: Path = "{words[1]}"
   Arguments { dough_weight, file }
 }

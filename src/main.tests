@@ -184,3 +184,32 @@ test "example: a dough weight of zero" with scenarios {
   input = "[dough]\nflour 100 wheat\n"
   expect_run("0", input, refused(2, "error: usage"))
 }
+
+const loaf = "[dough]\nflour 100 wheat\n"
+
+test "usage is checked before the file is looked at" with scenarios {
+  arguments = each("", "--help", "1 a b", "1.00 none.txt", "-1 none.txt", "1000000.1", "0 ''")
+  expect_run(arguments, loaf, refused(2, "error: usage"))
+}
+
+test "a name that no file has is missing" with scenarios {
+  name = each("''", "-", "none/a.txt", "a.txt/b")
+  expect_run("1 {name}", loaf, refused(2, "error: missing"), files: [("a.txt", loaf)])
+}
+
+test "a folder is unreadable" with scenarios {
+  expect_run("1 breads", loaf, refused(2, "error: unreadable"), files: [("breads/a.txt", loaf)])
+}
+
+test "too-large comes before encoding" with scenarios {
+  at_limit = List.filled(1_048_576, u8(0xff))
+  expect_run("1", at_limit, refused(1, "error: encoding"))
+
+  over_limit = concat([at_limit, "\n"])
+  expect_run("1", over_limit, refused(1, "error: too-large"))
+  expect_run("1 a.txt", "", refused(1, "error: too-large"), files: [("a.txt", over_limit)])
+}
+
+test "no input is an empty formula" with scenarios {
+  expect_run("1", "", refused(1, "error: empty"))
+}
