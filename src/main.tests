@@ -1,5 +1,6 @@
 // These tests run the real main on a simulated machine.
 import server/scenarios { CommandResult, run_command }
+import ./model
 
 fn expect_run(arguments: Str, input: [u8], expected: CommandResult, files: [(Str, [u8])] = []) {
   scenarios.run(main, autostart: false, files: files, () => {
@@ -212,4 +213,37 @@ test "too-large comes before encoding" with scenarios {
 
 test "no input is an empty formula" with scenarios {
   expect_run("1", "", refused(1, "error: empty"))
+}
+
+type DoughTenths = Int where 1 <= it <= 10_000_000
+
+test "the whole output matches the model's" (steps: List<model.Step>, tenths: DoughTenths)
+    with scenarios {
+  sections = model.build(steps)
+  expected = match model.output(sections, tenths) {
+    some(stdout) => CommandResult { stdout }
+    none => refused(1, "error: too-small")
+  }
+
+  expect_run(model.one_decimal(tenths), model.source(sections), expected)
+}
+
+// Reads a printed number, such as 12.5 or 12.5%, in tenths.
+fn tenths_in(word: Str) -> Int {
+  word.trim_suffix("%").replace(".", "").to_int() else panic("a number was printed")
+}
+
+test "P4: the printed weights total GRAMS, and the flours 100.0%" (
+  steps: List<model.Step>,
+  tenths: DoughTenths,
+) with scenarios {
+  scenarios.run(main, autostart: false, () => {
+    outcome = run_command(model.one_decimal(tenths), input: model.source(model.build(steps)))
+    if outcome == refused(1, "error: too-small") { return }
+
+    (_, some(table_text)) = outcome.stdout.cut_text("= overall\n") else panic("it was accepted")
+    rows = table_text.lines().map(line => line.words().list()).filter(row => row[0] != "=")
+    expect rows.sum(row => tenths_in(row[1])) == tenths
+    expect rows.filter(row => row[0] == "flour").sum(row => tenths_in(row[2])) == 1000
+  })
 }

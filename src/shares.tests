@@ -1,3 +1,5 @@
+import ./model
+
 test "shares that divide the total get their exact parts" {
   expect split(21000, [100, 60, 50]) == [10000, 6000, 5000]
 }
@@ -22,4 +24,9 @@ test "a total of zero gives zero parts" { expect split(0, [3, 5]) == [0, 0] }
 test "the largest numbers don't overflow" {
   most = Int.max_value()
   expect split(most, [most, most]) == [most / 2 + 1, most / 2]
+}
+
+test "split matches the model" (total: u16, drawn: List<u8>) {
+  shares = drawn.map(share => Int(share))
+  if shares.sum() > 0 { expect split(total, shares) == model.split(total, shares) }
 }
