@@ -1,0 +1,55 @@
+#!/bin/sh
+# Tries the built program, $PROGRAM, on real files and streams. It runs in an empty folder.
+set -eu
+
+# Takes an exit code, the one line expected on standard error, and then the arguments.
+expect_failure() {
+  expected_code=$1 message=$2
+  shift 2
+  code=0
+  "$PROGRAM" "$@" > out 2> err || code=$?
+  [ "$code" = "$expected_code" ] || { echo "$*: exit code $code, not $expected_code"; exit 1; }
+  echo "$message" | diff - err
+  diff /dev/null out
+}
+
+printf '[dough]\nflour 100 wheat\nadd 60 water\n' > loaf
+cat > expected <<'END'
+[dough] 800.0
+flour 500.0 wheat
+add 300.0 water
+= overall
+flour 500.0 100.0% wheat
+add 300.0 60.0% water
+= flour 500.0
+END
+
+cat loaf | "$PROGRAM" 800 > out
+diff expected out
+
+# A file's name may look like an option.
+for name in loaf.txt - --help; do
+  cp loaf "./$name"
+  "$PROGRAM" 800 "$name" > out < /dev/null
+  diff expected out
+done
+
+# A name is printed byte for byte.
+printf '[a\033\rb]\nflour 100 wheat\n' | "$PROGRAM" 1 > out
+printf '[a\033\rb] 1.0\n' > expected
+head -n 1 out | cmp expected -
+
+expect_failure 2 'error: usage'
+expect_failure 2 'error: missing' 800 nothing
+expect_failure 2 'error: unreadable' 800 .
+expect_failure 2 'error: unreadable' 800 < .
+expect_failure 1 'error: too-large' 800 /dev/zero
+yes | expect_failure 1 'error: too-large' 800
+echo '[dough]' | expect_failure 1 'line 1: empty' 800
+
+if [ -c /dev/full ]; then
+  code=0
+  "$PROGRAM" 800 loaf > /dev/full 2> err || code=$?
+  [ "$code" = 1 ]
+  echo 'error: unwritable' | diff - err
+fi
