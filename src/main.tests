@@ -247,3 +247,20 @@ test "P4: the printed weights total GRAMS, and the flours 100.0%" (
     expect rows.filter(row => row[0] == "flour").sum(row => tenths_in(row[2])) == 1000
   })
 }
+
+// Changes one byte of a valid formula, or cuts it short there.
+test "a damaged formula gives all of the output or one line of error" (position: u8, new_byte: u8?)
+    with scenarios {
+  var input = copy "[a]\r\nflour 100 é\nuse 2.5 b # c\n\n[b]\nadd 1 w\nuse 1 c\n[c]\nadd 1 a".bytes
+  index = Int(position) % input.size
+  if new_byte is some(byte) { input[index] = byte } else { input.truncate(index) }
+
+  scenarios.run(main, autostart: false, () => {
+    outcome = run_command("1000", input: input)
+    if outcome.exit_code == 0 {
+      expect outcome.stderr == "" and outcome.stdout.contains("\n= flour ")
+    } else {
+      expect outcome.exit_code == 1 and outcome.stdout == "" and outcome.stderr.count("\n") == 1
+    }
+  })
+}
