@@ -1,14 +1,54 @@
 // Splits a whole number of units by the largest remainder method (R3).
-
-type Whole = Decimal(0)
+part proofs/shares
 
 // The exact share, rounded down.
 pub spec fn floor_part(total: Int, share: Int, sum: Int) -> Int {
   if sum > 0 { total * share / sum } else { 0 }
 }
 
+// What the floor leaves of the exact share, as a fraction of `sum`.
+pub spec fn remainder(total: Int, share: Int, sum: Int) -> Int {
+  if sum > 0 { total * share % sum } else { 0 }
+}
+
+// True if share `i` gets a leftover unit before share `j` does.
+pub spec fn is_ahead(total: Int, shares: [Int], i: Int, j: Int) -> Bool {
+  first = remainder(total, shares.get(i) else 0, shares.sum())
+  second = remainder(total, shares.get(j) else 0, shares.sum())
+  first > second or (first == second and i < j)
+}
+
+// Lists the positions of the remainders that aren't zero, largest first and earliest first on ties.
+fn by_largest(remainders: [i128]) -> List<Int> {
+  proved require every lost in remainders { lost >= 0 }
+  claim result.size == remainders.count(lost => lost > 0)
+  claim every i in result { 0 <= i < remainders.size and remainders[i] > 0 }
+  claim every i, lost in remainders { lost == 0 or result.has(i) }
+  claim every place, j in result {
+    every i in result[..place] {
+      remainders[i] > remainders[j] or (remainders[i] == remainders[j] and i < j)
+    }
+  }
+
+  var positions = List<Int>()
+  for i, lost in remainders {
+    invariant positions.size == remainders[..i].count(each => each > 0)
+    invariant every k in positions { 0 <= k < i and remainders[k] > 0 }
+    invariant every k in 0..i { remainders[k] <= 0 or positions.has(k) }
+    invariant every a in 0..positions.size {
+      every b in 0..a { positions[b] < positions[a] }
+    }
+
+    if lost > 0 { positions.push(i) }
+  }
+
+  positions.sort_by(i => (-remainders[i], i))
+  positions
+}
+
 // Gives each share its floor. The units that are left go one each to the largest remainders,
-// earliest first on ties.
+// earliest first on ties. std's `split_by_weights` does the same, but its claims don't say who gets
+// those units.
 pub fn split(total: Int, shares: [Int]) -> List<Int> {
   require total >= 0, shares.all(share => share >= 0), shares.any(share => share > 0)
   claim never panics
@@ -21,6 +61,15 @@ pub fn split(total: Int, shares: [Int]) -> List<Int> {
     0 <= result[i] - floor_part(total, shares[i], shares.sum()) <= 1
   }
 
+  // R3: a share only gets a leftover unit if all of those ahead of it do.
+  claim every i in 0..shares.size {
+    every j in 0..shares.size {
+      if is_ahead(total, shares, i, j) and result[j] > floor_part(total, shares[j], shares.sum()) {
+        result[i] > floor_part(total, shares[i], shares.sum())
+      }
+    }
+  }
+
   // Nobody is told to weigh less than nothing, or more than the whole mix.
   claim every part in result { 0 <= part <= total }
 
@@ -29,6 +78,31 @@ pub fn split(total: Int, shares: [Int]) -> List<Int> {
     if shares[i] == 0 { result[i] == 0 }
   }
 
-  parts = Whole.units(total).split_by_weights(shares) else panic("the shares have a positive sum")
-  parts.map(part => part.units)
+  // A product of two Ints, like a sum of them, always fits in an i128.
+  sum = shares.sum(share => i128(share))
+  prove sum == shares.sum() and sum > 0
+  prove every share in shares { share <= sum }
+  prove every share in shares { 0 <= total * share / sum <= total } by {
+    floor_fits(total, share, sum)
+  }
+
+  var parts = shares.map(share => Int(i128(total) * share / sum))
+  remainders = shares.map(share => i128(total) * share % sum)
+  proof leftover_fits(total, shares, parts, remainders)
+  leftover = total - parts.sum()
+
+  queue = by_largest(remainders)
+  prove every k in queue { 0 <= k < shares.size and parts[k] < total } by {
+    floor_fits(total, shares[k], sum)
+  }
+
+  spec floors = parts
+  for place in 0..leftover {
+    invariant parts.size == floors.size and parts.sum() == floors.sum() + place
+    invariant every i in 0..parts.size { parts[i] == floors[i] + Int(queue[..place].has(i)) }
+
+    parts[queue[place]] += 1
+  }
+
+  parts
 }
