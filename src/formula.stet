@@ -1,4 +1,6 @@
 // Reads a formula file, and reports the first mistake in it.
+part formula_rules
+
 import ./amounts { ItemPercent }
 import ./failures { BadLine, Failure, Mistake }
 import ./syntax { Kind }
@@ -6,8 +8,28 @@ import ./syntax { Kind }
 pub data Item { line_number: Int, kind: Kind, percent: ItemPercent, name: Text }
 pub data Section { line_number: Int, name: Text, items: List<Item> = [] }
 
-// Only `read` makes one, so it has passed every check. The sections are in file order.
+// The sections are in file order.
 pub type Formula { pub readonly sections: List<Section> }
+  // There's a dough, and each section has something to split its weight among.
+  claim @sections.size > 0 and every section in @sections { section.items.size > 0 }
+
+  // Nothing is repeated, and no ingredient is both a flour and an add.
+  claim has_distinct_names(@sections) and has_no_conflict(@sections)
+  claim every section in @sections { has_distinct_items(section) }
+
+  // Flours total 100, and only a later section may have none.
+  claim every index, section in @sections {
+    flour_total(section) == 100_000 or (index > 0 and not has_flour(section))
+  }
+
+  // Each `use` names a section further down, and each later section is used further up.
+  claim every index, section in @sections {
+    every item in section.items { not is_unknown(@sections, index, item) }
+  }
+
+  claim every index in 1..@sections.size {
+    any_lists(@sections[..index], :use, @sections[index].name)
+  }
 
 // The lines that have been read so far.
 type Draft {
@@ -16,6 +38,18 @@ type Draft {
   current_items: Set<(Kind, Text)> = Set(),
   ingredient_kinds: Map<Text, Kind> = Map(),
 }
+  // The sets and the map only save searching the sections.
+  claim every name: Text { @section_names.has(name) == has_section(@sections, name) }
+  claim every kind: Kind, name: Text {
+    @current_items.has((kind, name)) == (@sections.last() is some(last) and lists(last, kind, name))
+  }
+
+  claim every kind: Kind, name: Text {
+    (@ingredient_kinds.get(name) == kind) == (kind != :use and any_lists(@sections, kind, name))
+  }
+
+  claim has_distinct_names(@sections)
+  claim every section in @sections { has_distinct_items(section) }
 
 fn Draft.start_section(edit self, line_number: Int, name: Str) {
   if @section_names.has(name) { fail Mistake.duplicate }
@@ -28,11 +62,13 @@ fn Draft.start_section(edit self, line_number: Int, name: Str) {
 fn Draft.add_item(edit self, take item: Item) {
   require not @sections.is_empty()
 
-  if not @current_items.add((item.kind, item.name)) { fail Mistake.duplicate }
+  key = (item.kind, item.name)
+  if @current_items.has(key) { fail Mistake.duplicate }
   if item.kind != :use and @ingredient_kinds.get_or_insert(item.name, item.kind) != item.kind {
     fail Mistake.conflict
   }
 
+  @current_items.add(key)
   @sections[@sections.size - 1].items.push(item)
 }
 
@@ -51,6 +87,11 @@ fn Draft.add_line(edit self, line_number: Int, text: Str) {
 
 // The first pass, which finds the mistakes that don't depend on later lines.
 fn read_sections(text: Str) -> List<Section> {
+  claim if succeeds { has_distinct_names(result) and has_no_conflict(result) }
+  claim if succeeds {
+    every section in result { has_distinct_items(section) }
+  }
+
   var draft = Draft {}
 
   // `lines` drops a leading byte order mark.
@@ -63,6 +104,8 @@ fn read_sections(text: Str) -> List<Section> {
 }
 
 fn Section.has_right_flour_total(self, is_first: Bool) -> Bool {
+  claim result == (flour_total(self) == 100_000 or not (is_first or has_flour(self)))
+
   flours = @items.filter(item => item.kind == :flour)
   if flours.is_empty() { return not is_first }
   flours.sum(flour => flour.percent) == 100
@@ -76,9 +119,19 @@ fn Section.header_mistake(self, is_first: Bool, is_used: Bool) -> Mistake? {
 }
 
 fn used_names(sections: [Section]) -> Set<Text> {
+  claim every name: Text { result.has(name) == any_lists(sections, :use, name) }
+
   var names = Set<Text>()
-  for section in sections {
-    for item in section.items {
+  for index, section in sections {
+    invariant every name: Text { names.has(name) == any_lists(sections[..index], :use, name) }
+
+    for at, item in section.items {
+      invariant every name: Text {
+        names.has(name)
+          == (any_lists(sections[..index], :use, name)
+            or any seen in section.items[..at] { seen.kind == :use and seen.name == name })
+      }
+
       if item.kind == :use { names.add(item.name) }
     }
   }
@@ -88,16 +141,26 @@ fn used_names(sections: [Section]) -> Set<Text> {
 
 // The second pass, which finds the mistakes that only show once the whole file is read.
 fn check_sections(sections: [Section]) {
+  proved require has_distinct_names(sections)
+  claim succeeds == every index in 0..sections.size { is_sound(sections, index) }
+
   used = used_names(sections)
   var further_down = Set.of(sections.map(section => section.name))
   for index, section in sections {
+    invariant every above in 0..index { is_sound(sections, above) }
+    invariant every name: Text {
+      further_down.has(name) == any later in index..sections.size { sections[later].name == name }
+    }
+
     further_down.swap_remove(section.name)
     is_first = index == 0
     if section.header_mistake(is_first, used.has(section.name)) is some(mistake) {
       fail BadLine { line_number: section.line_number, mistake }
     }
 
-    for item in section.items {
+    for at, item in section.items {
+      invariant every seen in section.items[..at] { not is_unknown(sections, index, seen) }
+
       if item.kind == :use and not further_down.has(item.name) {
         fail BadLine { line_number: item.line_number, mistake: :unknown }
       }

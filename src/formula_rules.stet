@@ -1,0 +1,66 @@
+// The spec's rules for a formula, as plain searches for claims to use. None of this is built.
+part of formula
+
+pub spec fn lists(section: Section, kind: Kind, name: Text) -> Bool {
+  any item in section.items { item.kind == kind and item.name == name }
+}
+
+pub spec fn any_lists(sections: [Section], kind: Kind, name: Text) -> Bool {
+  any section in sections { lists(section, kind, name) }
+}
+
+pub spec fn has_section(sections: [Section], name: Text) -> Bool {
+  any section in sections { section.name == name }
+}
+
+pub spec fn has_distinct_names(sections: [Section]) -> Bool {
+  every i in 0..sections.size {
+    every j in 0..i { sections[j].name != sections[i].name }
+  }
+}
+
+pub spec fn has_distinct_items(section: Section) -> Bool {
+  items = section.items
+  every i in 0..items.size {
+    every j in 0..i {
+      items[j].kind != items[i].kind or items[j].name != items[i].name
+    }
+  }
+}
+
+pub spec fn has_no_conflict(sections: [Section]) -> Bool {
+  every name: Text {
+    not (any_lists(sections, :flour, name) and any_lists(sections, :add, name))
+  }
+}
+
+pub spec fn has_flour(section: Section) -> Bool {
+  any item in section.items { item.kind == :flour }
+}
+
+// In thousandths of a percent.
+pub spec fn flour_total(section: Section) -> Int {
+  section.items.sum(item => if item.kind == :flour { item.percent.units } else { 0 })
+}
+
+// What the second pass finds wrong with the header of section `index`.
+pub spec fn mistake_in_header(sections: [Section], index: Int) -> Mistake? {
+  section = try sections.get(index)
+  if section.items.size == 0 { return :empty }
+  if index > 0 and not any_lists(sections, :use, section.name) { return :unused }
+  if (index == 0 or has_flour(section)) and flour_total(section) != 100_000 { return :flour_total }
+  none
+}
+
+// True if an item of section `index` is a `use` that names no section further down.
+pub spec fn is_unknown(sections: [Section], index: Int, item: Item) -> Bool {
+  item.kind == :use
+    and not any later in max(index + 1, 0)..sections.size { sections[later].name == item.name }
+}
+
+// True if the second pass finds nothing wrong in section `index`.
+pub spec fn is_sound(sections: [Section], index: Int) -> Bool {
+  section = sections.get(index) else return false
+  mistake_in_header(sections, index) is none
+    and every item in section.items { not is_unknown(sections, index, item) }
+}
