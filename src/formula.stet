@@ -143,6 +143,7 @@ fn used_names(sections: [Section]) -> Set<Text> {
 fn check_sections(sections: [Section]) {
   proved require has_distinct_names(sections)
   claim succeeds == every index in 0..sections.size { is_sound(sections, index) }
+  claim if fails bad { is_first_mistake(sections, bad) }
 
   used = used_names(sections)
   var further_down = Set.of(sections.map(section => section.name))

@@ -64,3 +64,25 @@ pub spec fn is_sound(sections: [Section], index: Int) -> Bool {
   mistake_in_header(sections, index) is none
     and every item in section.items { not is_unknown(sections, index, item) }
 }
+
+// True if `bad` is the second pass's first mistake within section `index`.
+pub spec fn is_first_in_section(sections: [Section], index: Int, bad: BadLine) -> Bool {
+  section = sections.get(index) else return false
+  if mistake_in_header(sections, index) is some(mistake) {
+    return bad.line_number == section.line_number and bad.mistake == mistake
+  }
+
+  bad.mistake == :unknown and any at, item in section.items {
+    bad.line_number == item.line_number
+      and is_unknown(sections, index, item)
+      and every above in section.items[..at] { not is_unknown(sections, index, above) }
+  }
+}
+
+// True if `bad` is the first mistake that the second pass has to find.
+pub spec fn is_first_mistake(sections: [Section], bad: BadLine) -> Bool {
+  any index in 0..sections.size {
+    is_first_in_section(sections, index, bad)
+      and every above in 0..index { is_sound(sections, above) }
+  }
+}
