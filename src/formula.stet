@@ -3,7 +3,7 @@ part formula_rules
 
 import ./amounts { ItemPercent }
 import ./failures { BadLine, Failure, Mistake }
-import ./syntax { Kind }
+import ./syntax { Kind, Line }
 
 pub data Item { line_number: Int, kind: Kind, percent: ItemPercent, name: Text }
 pub data Section { line_number: Int, name: Text, items: List<Item> = [] }
@@ -73,6 +73,16 @@ fn Draft.add_item(edit self, take item: Item) {
 }
 
 fn Draft.add_line(edit self, line_number: Int, text: Str) {
+  proved require 0 <= line_number <= max_list_size
+  claim succeeds == (mistake_in_line(old @sections, syntax.read_line(text)) is none)
+  claim if fails mistake {
+    mistake_in_line(old @sections, syntax.read_line(text)) == mistake
+  }
+
+  claim if succeeds {
+    @sections == with_line(old @sections, line_number, syntax.read_line(text))
+  }
+
   line = syntax.read_line(text) else fail Mistake.syntax
   match line {
     :blank => {}
@@ -87,6 +97,13 @@ fn Draft.add_line(edit self, line_number: Int, text: Str) {
 
 // The first pass, which finds the mistakes that don't depend on later lines.
 fn read_sections(text: Str) -> List<Section> {
+  claim succeeds == is_clean(text.lines(), text.lines().size)
+  claim if succeeds { result == sections_in(text.lines()) }
+  claim if fails bad {
+    mistake_at(text.lines(), bad.line_number) == bad.mistake
+      and is_clean(text.lines(), bad.line_number - 1)
+  }
+
   claim if succeeds { has_distinct_names(result) and has_no_conflict(result) }
   claim if succeeds {
     every section in result { has_distinct_items(section) }
@@ -95,7 +112,10 @@ fn read_sections(text: Str) -> List<Section> {
   var draft = Draft {}
 
   // `lines` drops a leading byte order mark.
-  for index, line in text.lines() {
+  lines = text.lines()
+  for index, line in lines {
+    invariant draft.sections == sections_in(lines[..index]) and is_clean(lines, index)
+
     line_number = index + 1
     draft.add_line(line_number, line) catch mistake { fail BadLine { line_number, mistake } }
   }
@@ -170,6 +190,31 @@ fn check_sections(sections: [Section]) {
 }
 
 pub fn read(input: [u8]) -> Formula {
+  // The first failure in the spec's order is the one that's reported. If there's none, the formula
+  // is accepted, and holds just what its lines say.
+  claim if input.utf8() is some(text) {
+    lines = text.lines()
+    sections = sections_in(lines)
+    if not is_clean(lines, lines.size) {
+      fails BadLine(bad)
+        and mistake_at(lines, bad.line_number) == bad.mistake
+        and is_clean(lines, bad.line_number - 1)
+    } else if not every index in 0..sections.size { is_sound(sections, index) } {
+      fails BadLine(bad) and is_first_mistake(sections, bad)
+    } else if sections.size == 0 {
+      fails Failure.empty
+    } else {
+      succeeds and result.sections == sections
+    }
+  } else {
+    fails Failure.encoding
+  }
+
+  // Nobody is sent to a line that isn't there, or that has nothing on it to mend.
+  claim if fails BadLine(bad) {
+    input.utf8() is some(text) and has_content(text.lines(), bad.line_number)
+  }
+
   text = input.utf8() else fail Failure.encoding
   sections = read_sections(text)
   check_sections(sections)

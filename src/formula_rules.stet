@@ -1,6 +1,8 @@
 // The spec's rules for a formula, as plain searches for claims to use. None of this is built.
 part of formula
 
+const max_list_size = 1 << 48
+
 pub spec fn lists(section: Section, kind: Kind, name: Text) -> Bool {
   any item in section.items { item.kind == kind and item.name == name }
 }
@@ -41,6 +43,64 @@ pub spec fn has_flour(section: Section) -> Bool {
 // In thousandths of a percent.
 pub spec fn flour_total(section: Section) -> Int {
   section.items.sum(item => if item.kind == :flour { item.percent.units } else { 0 })
+}
+
+// What the first pass finds wrong with a line that follows the sections `above`.
+pub spec fn mistake_in_line(above: [Section], line: Line?) -> Mistake? {
+  well_formed = line else return :syntax
+  match well_formed {
+    :blank => none
+    :header(name) => if has_section(above, name) { :duplicate } else { none }
+    :item(kind, digits, name) => {
+      current = above.last() else return :syntax
+      if not amounts.is_percent(digits) { return :syntax }
+      if amounts.read_percent(digits) is none { return :range }
+      if lists(current, kind, name) { return :duplicate }
+      if kind == :flour and any_lists(above, :add, name) { return :conflict }
+      if kind == :add and any_lists(above, :flour, name) { return :conflict }
+      none
+    }
+  }
+}
+
+// The sections after one more line, which has no mistake. No list can reach `max_list_size`, but a
+// spec function has to say what would happen if one did.
+pub spec fn with_line(above: [Section], line_number: Int, line: Line?) -> [Section] {
+  if not (0 <= line_number <= max_list_size) { return above }
+  if line is some(:header(name)) { return above + [Section { line_number, name }] }
+  some(:item(kind, digits, name)) = line else return above
+  current = above.last() else return above
+  if not amounts.is_percent(digits) or current.items.size >= max_list_size { return above }
+  percent = amounts.read_percent(digits) else return above
+  items = current.items + [Item { line_number, kind, percent, name }]
+  above[..above.size - 1] + [Section { ..current, items }]
+}
+
+// True if the file has such a line, and it's neither empty nor only a comment.
+pub spec fn has_content(lines: [Str], line_number: Int) -> Bool {
+  lines.get(line_number - 1) is some(line) and syntax.read_line(line) is not some(:blank)
+}
+
+// The sections that the lines hold, if none of them has a mistake.
+pub spec fn sections_in(lines: [Str]) -> [Section] {
+  claim every section in result {
+    has_content(lines, section.line_number)
+      and every item in section.items { has_content(lines, item.line_number) }
+  }
+
+  last = lines.last() else return []
+  with_line(sections_in(lines[..lines.size - 1]), lines.size, syntax.read_line(last))
+}
+
+// What the first pass finds wrong with a line, if it gets that far. Lines count from 1.
+pub spec fn mistake_at(lines: [Str], line_number: Int) -> Mistake? {
+  line = try lines.get(line_number - 1)
+  mistake_in_line(sections_in(lines[..line_number - 1]), syntax.read_line(line))
+}
+
+// True if the first pass finds nothing wrong in the first `count` lines.
+pub spec fn is_clean(lines: [Str], count: Int) -> Bool {
+  every line_number in 1..=count { mistake_at(lines, line_number) is none }
 }
 
 // What the second pass finds wrong with the header of section `index`.
