@@ -15,6 +15,8 @@ const all_flour: Percentage = 100
 
 // R5. The percentages are split, since rounding each one alone could miss 100.0.
 fn flour_rows(flours: [Portion]) -> List<Row> {
+  proved require (every flour in flours { flour.weight >= 0 }),
+    flours.sum(flour => flour.weight.units) > 0
   claim result.sum(row => row.percentage) == 100
 
   tenths = shares.split(all_flour.units, flours.map(flour => flour.weight.units))
@@ -40,7 +42,10 @@ fn add_percentage(weight: Grams, total_flour: Grams) -> Percentage {
 }
 
 pub fn summarize(mixes: [Mix]) -> Overall {
-  merged = ingredients.merge(mixes.flat_map(mix => mix.portions))
+  portions = mixes.flat_map(mix => mix.portions)
+  prove every portion in portions { portion.weight >= 0 }
+  merged = ingredients.merge(portions)
+  prove every entry in merged { entry.weight >= 0 }
   flours = merged.filter(ingredient => ingredient.kind == :flour)
   total_flour = flours.sum(flour => flour.weight)
   if total_flour == 0 { fail Failure.too_small }

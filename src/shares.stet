@@ -18,6 +18,21 @@ pub spec fn is_ahead(total: Int, shares: [Int], i: Int, j: Int) -> Bool {
   first > second or (first == second and i < j)
 }
 
+// All of R3, for the claims of those who call `split`.
+pub spec fn is_split(parts: [Int], total: Int, shares: [Int]) -> Bool {
+  sum = shares.sum()
+  parts.size == shares.size
+    and parts.sum() == total
+    and (every i in 0..shares.size { 0 <= parts[i] - floor_part(total, shares[i], sum) <= 1 })
+    and every i in 0..shares.size {
+      every j in 0..shares.size {
+        if is_ahead(total, shares, i, j) and parts[j] > floor_part(total, shares[j], sum) {
+          parts[i] > floor_part(total, shares[i], sum)
+        }
+      }
+    }
+}
+
 // Lists the positions of the remainders that aren't zero, largest first and earliest first on ties.
 fn by_largest(remainders: [i128]) -> List<Int> {
   proved require every lost in remainders { lost >= 0 }
@@ -51,6 +66,7 @@ fn by_largest(remainders: [i128]) -> List<Int> {
 // those units.
 pub fn split(total: Int, shares: [Int]) -> List<Int> {
   require total >= 0, shares.all(share => share >= 0), shares.any(share => share > 0)
+  proved require total >= 0, shares.all(share => share >= 0), shares.any(share => share > 0)
   claim never panics
 
   // P1: there's one part for each share, and no unit is lost or made up.
@@ -62,13 +78,7 @@ pub fn split(total: Int, shares: [Int]) -> List<Int> {
   }
 
   // R3: a share only gets a leftover unit if all of those ahead of it do.
-  claim every i in 0..shares.size {
-    every j in 0..shares.size {
-      if is_ahead(total, shares, i, j) and result[j] > floor_part(total, shares[j], shares.sum()) {
-        result[i] > floor_part(total, shares[i], shares.sum())
-      }
-    }
-  }
+  claim is_split(result, total, shares)
 
   // Nobody is told to weigh less than nothing, or more than the whole mix.
   claim every part in result { 0 <= part <= total }
