@@ -1,21 +1,7 @@
 // Adds up each ingredient over all of the mixes (R4).
 import ./amounts { Grams }
-import ./mixes { Portion }
+import ./mixes { Portion, matches, weight_of, weight_without_uses }
 import ./syntax { Kind }
-
-pub spec fn matches(portion: Portion, kind: Kind, name: Text) -> Bool {
-  portion.kind == kind and portion.name == name
-}
-
-// In tenths of a gram.
-pub spec fn weight_of(portions: [Portion], kind: Kind, name: Text) -> Int {
-  portions.sum(portion => if matches(portion, kind, name) { portion.weight.units } else { 0 })
-}
-
-// In tenths of a gram.
-pub spec fn weight_without_uses(portions: [Portion]) -> Int {
-  portions.sum(portion => if portion.kind == :use { 0 } else { portion.weight.units })
-}
 
 // Gives one entry for each ingredient, in order of first appearance.
 pub fn merge(portions: [Portion]) -> List<Portion> {
