@@ -3,6 +3,20 @@ import ./amounts { Grams }
 import ./mixes { Portion, matches, weight_of, weight_without_uses }
 import ./syntax { Kind }
 
+// Where an entry's ingredient first appears, or the list's size if it doesn't.
+pub spec fn first_place(portions: [Portion], entry: Portion) -> Int {
+  place_of(portions, entry.kind, entry.name)
+}
+
+spec fn place_of(portions: [Portion], kind: Kind, name: Text) -> Int {
+  portions.find_where(portion => matches(portion, kind, name)) else portions.size
+}
+
+// In tenths of a gram.
+pub spec fn flour_weight(portions: [Portion]) -> Int {
+  portions.sum(portion => if portion.kind == :flour { portion.weight.units } else { 0 })
+}
+
 // Gives one entry for each ingredient, in order of first appearance.
 pub fn merge(portions: [Portion]) -> List<Portion> {
   // P3: each kind and name that appears has an entry, unless it's a `use`.
@@ -27,6 +41,14 @@ pub fn merge(portions: [Portion]) -> List<Portion> {
 
   // No weight is lost or counted twice.
   claim result.sum(entry => entry.weight.units) == weight_without_uses(portions)
+  claim flour_weight(result) == flour_weight(portions)
+
+  // The entries are in order of first appearance.
+  claim every i in 0..result.size {
+    every j in 0..i {
+      first_place(portions, result[j]) < first_place(portions, result[i])
+    }
+  }
 
   var totals = Map<(Kind, Text), Grams>()
   for at, portion in portions {
@@ -44,6 +66,18 @@ pub fn merge(portions: [Portion]) -> List<Portion> {
     }
 
     invariant totals.values().sum(weight => weight.units) == weight_without_uses(portions[..at])
+    invariant totals.entry_list()
+        .sum(entry => if entry.key.0 == :flour { entry.value.units } else { 0 })
+      == flour_weight(portions[..at])
+
+    spec entries = totals.entry_list()
+
+    invariant every i in 0..entries.size {
+      place_of(portions, entries[i].key.0, entries[i].key.1) < at and every j in 0..i {
+        place_of(portions, entries[j].key.0, entries[j].key.1)
+          < place_of(portions, entries[i].key.0, entries[i].key.1)
+      }
+    }
 
     if portion.kind != :use {
       totals.get_or_insert((portion.kind, portion.name), 0) += portion.weight

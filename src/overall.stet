@@ -1,9 +1,10 @@
 // The overall formula, in which all of the flour counts once as 100%.
 import ./amounts { Grams }
 import ./failures { Failure }
-import ./ingredients
-import ./mixes { Mix, Portion }
+import ./ingredients { first_place, flour_weight }
+import ./mixes { Mix, Portion, matches, portions_in, weight_of, weight_without_uses }
 import ./shares
+import ./syntax { Kind }
 
 // A percentage of the total flour, as it's printed.
 pub type Percentage = Decimal(1)
@@ -13,11 +14,50 @@ pub data Overall { flours: List<Row>, adds: List<Row>, total_flour: Grams }
 
 const all_flour: Percentage = 100
 
+// R4: the rows have each ingredient of one kind once, with all of its weight, in order of first
+// appearance.
+pub spec fn lists_each_once(rows: [Row], kind: Kind, portions: [Portion]) -> Bool {
+  (every portion in portions {
+    portion.kind != kind or any row in rows { row.ingredient.name == portion.name }
+  })
+    and (every row in rows {
+      row.ingredient.kind == kind
+        and row.ingredient.weight.units == weight_of(portions, kind, row.ingredient.name)
+        and any portion in portions { matches(portion, kind, row.ingredient.name) }
+    })
+    and every i in 0..rows.size {
+      every j in 0..i {
+        first_place(portions, rows[j].ingredient) < first_place(portions, rows[i].ingredient)
+      }
+    }
+}
+
+// R5: the rows split 100.0 by their own weights.
+pub spec fn splits_all_flour(rows: [Row]) -> Bool {
+  shares.is_split(
+    rows.map(row => row.percentage.units),
+    1000,
+    rows.map(row => row.ingredient.weight.units),
+  )
+}
+
+// R6: the percentage is within half a tenth of the exact one, and above it on a tie.
+pub spec fn is_percentage_of(percentage: Percentage, weight: Grams, total_flour: Grams) -> Bool {
+  -total_flour.units
+    < 2 * (percentage.units * total_flour.units - 1000 * weight.units)
+    <= total_flour.units
+}
+
+// In tenths of a gram.
+pub spec fn weight_in(rows: [Row]) -> Int { rows.sum(row => row.ingredient.weight.units) }
+
 // R5. The percentages are split, since rounding each one alone could miss 100.0.
 fn flour_rows(flours: [Portion]) -> List<Row> {
   proved require (every flour in flours { flour.weight >= 0 }),
     flours.sum(flour => flour.weight.units) > 0
   claim result.sum(row => row.percentage) == 100
+  claim result.map(row => row.ingredient) == flours and splits_all_flour(result)
+  claim weight_in(result) == flours.sum(flour => flour.weight.units)
 
   tenths = shares.split(all_flour.units, flours.map(flour => flour.weight.units))
   var rows = List<Row>()
@@ -25,38 +65,76 @@ fn flour_rows(flours: [Portion]) -> List<Row> {
     rows.push(Row { ingredient: flour, percentage: Percentage.units(tenths[index]) })
   }
 
+  prove rows.map(row => row.percentage.units) == tenths
+  prove rows.map(row => row.ingredient.weight.units) == flours.map(flour => flour.weight.units)
   rows
 }
 
 // R6.
 fn add_percentage(weight: Grams, total_flour: Grams) -> Percentage {
   require weight >= 0, total_flour > 0
-
-  // The result is within half a tenth of the exact percentage, and above it on a tie.
-  claim -total_flour.units
-    < 2 * (result.units * total_flour.units - 1000 * weight.units)
-    <= total_flour.units
+  claim is_percentage_of(result, weight, total_flour)
 
   all_flour.mul_div(weight.units, total_flour.units, :half_up)
     else panic("no ingredient weighs more than the dough")
 }
 
+fn add_rows(adds: [Portion], total_flour: Grams) -> List<Row> {
+  proved require total_flour > 0, every add in adds { add.weight >= 0 }
+  claim result.map(row => row.ingredient) == adds
+  claim weight_in(result) == adds.sum(add => add.weight.units)
+  claim every row in result {
+    is_percentage_of(row.percentage, row.ingredient.weight, total_flour)
+  }
+
+  adds.map(add => Row { ingredient: add, percentage: add_percentage(add.weight, total_flour) })
+}
+
 pub fn summarize(mixes: [Mix]) -> Overall {
+  spec weighed = portions_in(mixes)
+  claim if flour_weight(weighed) == 0 { fails Failure.too_small } else { succeeds }
+
+  claim if succeeds { lists_each_once(result.flours, :flour, weighed) }
+  claim if succeeds { lists_each_once(result.adds, :add, weighed) }
+
+  // No weight is lost or counted twice.
+  claim if succeeds {
+    weight_in(result.flours) + weight_in(result.adds) == weight_without_uses(weighed)
+  }
+
+  // The total flour is all of the flour in every mix, and each percentage is of that same total.
+  claim if succeeds {
+    result.total_flour.units == flour_weight(weighed) == weight_in(result.flours)
+  }
+
+  claim if succeeds { splits_all_flour(result.flours) }
+  claim if succeeds { result.flours.sum(row => row.percentage) == 100 }
+  claim if succeeds {
+    every row in result.adds {
+      is_percentage_of(row.percentage, row.ingredient.weight, result.total_flour)
+    }
+  }
+
   portions = mixes.flat_map(mix => mix.portions)
   prove every portion in portions { portion.weight >= 0 }
   merged = ingredients.merge(portions)
   prove every entry in merged { entry.weight >= 0 }
   flours = merged.filter(ingredient => ingredient.kind == :flour)
+  adds = merged.filter(ingredient => ingredient.kind == :add)
+  proof kinds_add_up(merged)
   total_flour = flours.sum(flour => flour.weight)
+  prove total_flour.units == flour_weight(weighed)
   if total_flour == 0 { fail Failure.too_small }
 
-  adds = merged.filter(ingredient => ingredient.kind == :add)
-  Overall {
-    flours: flour_rows(flours),
-    adds: adds.map(add => Row {
-      ingredient: add,
-      percentage: add_percentage(add.weight, total_flour),
-    }),
-    total_flour,
-  }
+  Overall { flours: flour_rows(flours), adds: add_rows(adds, total_flour), total_flour }
+}
+
+// Each entry of a merged list is either a flour or an add.
+proof fn kinds_add_up(merged: [Portion]) {
+  require every entry in merged { entry.kind != :use }
+
+  spec flours = merged.filter(entry => entry.kind == :flour).sum(entry => entry.weight.units)
+  spec adds = merged.filter(entry => entry.kind == :add).sum(entry => entry.weight.units)
+  claim flours == flour_weight(merged)
+  claim flours + adds == merged.sum(entry => entry.weight.units)
 }
