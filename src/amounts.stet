@@ -1,7 +1,8 @@
 // The numbers that a baker writes, and their limits.
 
 pub type Grams = Decimal(1)
-pub type DoughWeight = Grams where 0.1 <= it <= 1_000_000
+pub const max_dough_weight: Grams = 1_000_000
+pub type DoughWeight = Grams where 0.1 <= it <= max_dough_weight
 
 // An item's percentage, as it's written in a formula.
 pub type Percent = Decimal(3)

@@ -128,7 +128,7 @@ fn Section.has_right_flour_total(self, is_first: Bool) -> Bool {
 
   flours = @items.filter(item => item.kind == :flour)
   if flours.is_empty() { return not is_first }
-  flours.sum(flour => flour.percent) == 100
+  flours.sum(flour => i128(flour.percent.units)) == 100_000
 }
 
 fn Section.header_mistake(self, is_first: Bool, is_used: Bool) -> Mistake? {

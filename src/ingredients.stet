@@ -79,6 +79,12 @@ pub fn merge(portions: [Portion]) -> List<Portion> {
       }
     }
 
+    prove if portion.kind != :use and every each in portions { each.weight >= 0 } {
+      0
+        <= weight_of(portions[..at], portion.kind, portion.name) + portion.weight.units
+        <= weight_without_uses(portions)
+    }
+
     if portion.kind != :use {
       totals.get_or_insert((portion.kind, portion.name), 0) += portion.weight
     }

@@ -47,6 +47,8 @@ fn run() {
 }
 
 fn main() -> u8 {
+  claim never panics
+
   run() catch e {
     (message, exit_code) = match e {
       Failure(failure) => ("error: {failure.word}", failure.exit_code)

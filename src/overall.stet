@@ -1,5 +1,7 @@
 // The overall formula, in which all of the flour counts once as 100%.
-import ./amounts { Grams }
+part proofs/overall
+
+import ./amounts { Grams, max_dough_weight }
 import ./failures { Failure }
 import ./ingredients { first_place, flour_weight }
 import ./mixes { Mix, Portion, matches, portions_in, weight_of, weight_without_uses }
@@ -17,6 +19,7 @@ const all_flour: Percentage = 100
 // R4: the rows have each ingredient of one kind once, with all of its weight, in order of first
 // appearance.
 pub spec fn lists_each_once(rows: [Row], kind: Kind, portions: [Portion]) -> Bool {
+  opaque
   (every portion in portions {
     portion.kind != kind or any row in rows { row.ingredient.name == portion.name }
   })
@@ -80,7 +83,8 @@ fn add_percentage(weight: Grams, total_flour: Grams) -> Percentage {
 }
 
 fn add_rows(adds: [Portion], total_flour: Grams) -> List<Row> {
-  proved require total_flour > 0, every add in adds { add.weight >= 0 }
+  proved require total_flour > 0, every add in adds { 0 <= add.weight <= max_dough_weight }
+  claim never panics
   claim result.map(row => row.ingredient) == adds
   claim weight_in(result) == adds.sum(add => add.weight.units)
   claim every row in result {
@@ -90,8 +94,28 @@ fn add_rows(adds: [Portion], total_flour: Grams) -> List<Row> {
   adds.map(add => Row { ingredient: add, percentage: add_percentage(add.weight, total_flour) })
 }
 
+fn total_weight(portions: [Portion]) -> Grams {
+  spec total = portions.sum(portion => portion.weight.units)
+  proved require total <= max_dough_weight.units, every portion in portions { portion.weight >= 0 }
+  claim never panics
+  claim result.units == total
+
+  Grams.units(portions.sum(portion => portion.weight.units))
+}
+
+// Merges portions that make up one dough, so none of the sums can overflow.
+fn merge_dough(portions: [Portion]) -> List<Portion> {
+  proved require weight_without_uses(portions) <= max_dough_weight.units,
+    every portion in portions { portion.weight >= 0 }
+  claim never panics
+
+  ingredients.merge(portions)
+}
+
 pub fn summarize(mixes: [Mix]) -> Overall {
   spec weighed = portions_in(mixes)
+  proved require weight_without_uses(weighed) <= max_dough_weight.units
+  claim never panics
   claim if flour_weight(weighed) == 0 { fails Failure.too_small } else { succeeds }
 
   claim if succeeds { lists_each_once(result.flours, :flour, weighed) }
@@ -117,24 +141,20 @@ pub fn summarize(mixes: [Mix]) -> Overall {
 
   portions = mixes.flat_map(mix => mix.portions)
   prove every portion in portions { portion.weight >= 0 }
-  merged = ingredients.merge(portions)
+  merged = merge_dough(portions)
   prove every entry in merged { entry.weight >= 0 }
+  prove every entry in merged { entry.weight <= max_dough_weight }
   flours = merged.filter(ingredient => ingredient.kind == :flour)
   adds = merged.filter(ingredient => ingredient.kind == :add)
   proof kinds_add_up(merged)
-  total_flour = flours.sum(flour => flour.weight)
+  prove every flour in flours { flour.weight >= 0 }
+  prove every add in adds { add.weight >= 0 }
+  total_flour = total_weight(flours)
   prove total_flour.units == flour_weight(weighed)
   if total_flour == 0 { fail Failure.too_small }
 
-  Overall { flours: flour_rows(flours), adds: add_rows(adds, total_flour), total_flour }
-}
-
-// Each entry of a merged list is either a flour or an add.
-proof fn kinds_add_up(merged: [Portion]) {
-  require every entry in merged { entry.kind != :use }
-
-  spec flours = merged.filter(entry => entry.kind == :flour).sum(entry => entry.weight.units)
-  spec adds = merged.filter(entry => entry.kind == :add).sum(entry => entry.weight.units)
-  claim flours == flour_weight(merged)
-  claim flours + adds == merged.sum(entry => entry.weight.units)
+  overall = Overall { flours: flour_rows(flours), adds: add_rows(adds, total_flour), total_flour }
+  proof rows_list_each_once(overall.flours, :flour, merged, portions)
+  proof rows_list_each_once(overall.adds, :add, merged, portions)
+  overall
 }
