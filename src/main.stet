@@ -11,6 +11,32 @@ import ./report
 
 const max_input_bytes = 1_048_576
 
+// Each step is given what the one before it returned. So all that's printed is the report on the
+// formula that was read, at the weight that was asked for, and a mistake gives no weights.
+claim before read_input(file) {
+  any read_arguments() returned arguments { identical(file, arguments.file) }
+}
+
+claim before formula.read(source) {
+  any read_input(_) returned input { source == input }
+}
+
+claim before mixes.scale(given, dough_weight) {
+  formula.read returned given
+    and any read_arguments() returned arguments { dough_weight == arguments.dough_weight }
+}
+
+claim before report.render(shown, summary) {
+  (any mixes.scale(_, _) returned scaled { shown == scaled })
+    and overall.summarize(shown) returned summary
+}
+
+claim before io.write_stdout(output) {
+  any report.render(_, _) returned text { output == text.bytes }
+}
+
+claim never uses Stdout except [io.write_stdout]
+
 data Arguments { dough_weight: DoughWeight, file: Path? }
 
 // This doesn't use std/cli, since the spec has no options and any second argument names a file.
@@ -48,6 +74,11 @@ fn run() {
 
 fn main() -> u8 {
   claim never panics
+
+  // It either prints the report once and exits with 0, or else prints one error.
+  claim io.write_stdout.calls.size <= 1
+  claim (result == 0) == io.write_stdout returned _
+  claim io.print_error.calls.size == if result == 0 { 0 } else { 1 }
 
   run() catch e {
     (message, exit_code) = match e {
