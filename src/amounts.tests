@@ -1,3 +1,5 @@
+import ./model_reader
+
 test "a dough weight has at most one decimal" {
   expect read_dough_weight("1720") == 1720
   expect read_dough_weight("500.5") == 500.5
@@ -32,4 +34,26 @@ test "leading zeros don't count, however many there are" {
   text = "0".repeat(5000) + "12.5"
   expect read_dough_weight(text) == 12.5
   expect read_percent(text) == 12.5
+}
+
+// Every text of up to `size` characters from `alphabet`.
+fn texts_up_to(size: Int, alphabet: Str) -> List<Text> {
+  if size == 0 { return [""] }
+  [Text("")] + texts_up_to(size - 1, alphabet)
+    .flat_map(text => alphabet.char_list().map(char => "{text}{char}"))
+}
+
+test "every short number is read as the model reads it" {
+  for text in texts_up_to(9, "01.") + texts_up_to(4, "059.+-e_ ") {
+    tenths = model_reader.read_number(text, max_decimals: 1) else 0
+    expected_weight: Int? = if 1 <= tenths <= 10_000_000 { tenths } else { none }
+    expect (text, read_dough_weight(text)?.units) == (text, expected_weight)
+
+    thousandths = model_reader.read_number(text, max_decimals: 3)
+    expect (text, is_percent(text)) == (text, thousandths is not none)
+    if thousandths is some(units) {
+      expected_percent: Int? = if 1 <= units <= 10_000_000 { units } else { none }
+      expect (text, read_percent(text)?.units) == (text, expected_percent)
+    }
+  }
 }

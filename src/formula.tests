@@ -1,3 +1,6 @@
+import ./model
+import ./model_reader
+
 const dough = "[dough]\nflour 100 wheat\n"
 
 // Says how a formula is refused, as in "3 syntax", or "ok" if it isn't.
@@ -118,4 +121,42 @@ test "the second pass goes line by line, after the whole of the first" {
   expect verdict("{dough}use 1 nothing\n[a]") == "3 unknown"
   expect verdict("[dough]\nuse 1 nothing") == "1 flour-total"
   expect verdict("[dough]\n[a]\nnonsense") == "3 syntax"
+}
+
+// Says what was read, in the model's tidy layout, or else how it was refused.
+fn reading(input: [u8]) -> Text {
+  formula = read(input) catch e {
+    return match e {
+      BadLine(bad) => "line {bad.line_number}: {bad.mistake.word}"
+      Failure(failure) => "error: {failure.word}"
+    }
+  }
+
+  model.source(formula.sections.map(section => model.Section {
+    name: section.name,
+    items: section.items.map(item => model.Item {
+      kind: item.kind.name,
+      percent: item.percent.units,
+      name: item.name,
+    }),
+  }))
+}
+
+fn expect_model_reading(input: [u8]) {
+  expected = model.source(model_reader.read(input)) catch refusal { refusal.message }
+  expect (input.utf8_lossy(), reading(input)) == (input.utf8_lossy(), expected)
+}
+
+test "every change of one byte is read as the model reads it" {
+  sample = "\u{feff}[a]\r\nflour 100 é\nuse\t2.125 b c # c\n\n[b c]\nadd 1 a\nadd 10000 b".bytes
+  for at in 0..=sample.size {
+    before = sample[..at]
+    after = sample[min(at + 1, sample.size)..]
+    expect_model_reading(before)
+    expect_model_reading(concat([before, after]))
+    for byte in 0..=255 {
+      expect_model_reading(concat([before, [u8(byte)], after]))
+      expect_model_reading(concat([before, [u8(byte)], sample[at..]]))
+    }
+  }
 }

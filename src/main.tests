@@ -1,6 +1,7 @@
 // These tests run the real main on a simulated machine.
 import server/scenarios { CommandResult, run_command }
 import ./model
+import ./model_reader
 
 fn expect_run(arguments: Str, input: [u8], expected: CommandResult, files: [(Str, [u8])] = []) {
   scenarios.run(main, autostart: false, files: files, () => {
@@ -248,19 +249,19 @@ test "P4: the printed weights total GRAMS, and the flours 100.0%" (
   })
 }
 
+// What the models say of a run on any input that isn't too large.
+fn model_result(input: [u8], tenths: Int) -> CommandResult {
+  sections = model_reader.read(input) catch refusal { return refused(1, refusal.message) }
+  stdout = model.output(sections, tenths) else return refused(1, "error: too-small")
+  CommandResult { stdout }
+}
+
 // Changes one byte of a valid formula, or cuts it short there.
-test "a damaged formula gives all of the output or one line of error" (position: u8, new_byte: u8?)
+test "a damaged formula gives just what the models do" (position: u8, new_byte: u8?)
     with scenarios {
   var input = copy "[a]\r\nflour 100 é\nuse 2.5 b # c\n\n[b]\nadd 1 w\nuse 1 c\n[c]\nadd 1 a".bytes
   index = Int(position) % input.size
   if new_byte is some(byte) { input[index] = byte } else { input.truncate(index) }
 
-  scenarios.run(main, autostart: false, () => {
-    outcome = run_command("1000", input: input)
-    if outcome.exit_code == 0 {
-      expect outcome.stderr == "" and outcome.stdout.contains("\n= flour ")
-    } else {
-      expect outcome.exit_code == 1 and outcome.stdout == "" and outcome.stderr.count("\n") == 1
-    }
-  })
+  expect_run("1000", input, model_result(input, 10_000))
 }

@@ -1,0 +1,151 @@
+// A slow, plain version of the spec's format and failures. It calls none of the program's code, and
+// reads a character at a time, so it doesn't share the program's faith in `lines` and `read`.
+import ./model
+
+// The line that the program has to print on standard error.
+pub data Refusal { message: Text }
+
+// A line that isn't blank. A header's kind is "header", and `section` is the number of the latest
+// header's line, or 0 if there's none.
+data Entry { number: Int, section: Int, kind: Text, percent: Int = 0, name: Text }
+
+fn refusal(number: Int, word: Str) -> Refusal { Refusal { message: "line {number}: {word}" } }
+
+// Gives the words of each physical line, without its comment.
+fn words_by_line(text: Str) -> List<List<Text>> {
+  var lines: List<List<Text>> = [[]], is_in_word = false, is_in_comment = false
+  chars = text.char_list()
+  for i, char in chars {
+    if i == 0 and char == '\u{feff}' { continue }
+    if char == '\r' and chars.get(i + 1) == '\n' { continue }
+    if char == '\n' {
+      lines.push([])
+      is_in_word = false
+      is_in_comment = false
+    } else if is_in_comment or char == '#' {
+      is_in_comment = true
+    } else if char == ' ' or char == '\t' {
+      is_in_word = false
+    } else {
+      edit words = lines[lines.size - 1]
+      if not is_in_word { words.push("") }
+      words[words.size - 1].push_char(char)
+      is_in_word = true
+    }
+  }
+
+  lines
+}
+
+// Reads a number in units of its last allowed decimal, or returns none if it's malformed. One
+// that's far beyond the spec's limits is read as a smaller one that's beyond them too.
+pub fn read_number(text: Str, max_decimals: Int) -> Int? {
+  var value = 0, digits = 0, has_point = false
+  for byte in text.bytes {
+    if byte == '.' and digits > 0 and not has_point {
+      has_point = true
+      digits = 0
+    } else if byte is '0'..='9' {
+      value = min(value * 10 + Int(byte - '0'), 1_000_000_000)
+      digits += 1
+    } else {
+      return none
+    }
+  }
+
+  decimals = if has_point { digits } else { 0 }
+  if digits == 0 or decimals > max_decimals { return none }
+  value * Int(10).pow(max_decimals - decimals)
+}
+
+fn is_name(name: Str) -> Bool {
+  chars = name.char_list()
+  chars.size > 0
+    and chars[0] != ' '
+    and chars[chars.size - 1] != ' '
+    and chars.all(char => char != '[' and char != ']')
+}
+
+// Returns none if the line is malformed, or is an item before any section.
+fn read_entry(words: [Text], number: Int, section: Int) -> Entry? {
+  line = words.join(" ")
+  if line.size >= 2 and line[0] == '[' and line[line.size - 1] == ']' {
+    name = line[1..line.size - 1]
+    return if is_name(name) {
+      Entry { number, section: number, kind: "header", name }
+    } else {
+      none
+    }
+  }
+
+  if section == 0 or words.size < 3 { return none }
+  kind = words[0]
+  name = words[2..].join(" ")
+  if not (kind == "flour" or kind == "add" or kind == "use") or not is_name(name) { return none }
+  Entry { number, section, kind, percent: try read_number(words[1], max_decimals: 3), name }
+}
+
+fn first_pass(text: Str) -> List<Entry> {
+  var entries = List<Entry>()
+  for i, words in words_by_line(text) {
+    if words.is_empty() { continue }
+
+    number = i + 1
+    section = entries.last()?.section else 0
+    entry = read_entry(words, number, section) else fail refusal(number, "syntax")
+    is_header = entry.kind == "header"
+    if not is_header and not (1 <= entry.percent <= 10_000_000) { fail refusal(number, "range") }
+
+    namesakes = entries.filter(other => other.name == entry.name)
+    if namesakes.any(
+      other => other.kind == entry.kind and (is_header or other.section == section)
+    ) {
+      fail refusal(number, "duplicate")
+    }
+
+    if namesakes.any(other => "{other.kind} {entry.kind}" is "flour add" | "add flour") {
+      fail refusal(number, "conflict")
+    }
+
+    entries.push(entry)
+  }
+
+  entries
+}
+
+fn items_of(entries: [Entry], header: Entry) -> List<Entry> {
+  entries.filter(entry => entry.section == header.number and entry.kind != "header")
+}
+
+fn second_pass(entries: [Entry]) {
+  for i, entry in entries {
+    if entry.kind == "header" {
+      items = items_of(entries, entry)
+      if items.is_empty() { fail refusal(entry.number, "empty") }
+      if i > 0 and not entries.any(other => other.kind == "use" and other.name == entry.name) {
+        fail refusal(entry.number, "unused")
+      }
+
+      flour = items.filter(item => item.kind == "flour").sum(item => item.percent)
+      if flour != 100_000 and (i == 0 or flour > 0) { fail refusal(entry.number, "flour-total") }
+    } else if entry.kind == "use" {
+      if not entries[i..].any(other => other.kind == "header" and other.name == entry.name) {
+        fail refusal(entry.number, "unknown")
+      }
+    }
+  }
+}
+
+// Takes an input that isn't too large.
+pub fn read(input: [u8]) -> List<model.Section> {
+  text = input.utf8() else fail Refusal { message: "error: encoding" }
+  entries = first_pass(text)
+  second_pass(entries)
+  if entries.is_empty() { fail Refusal { message: "error: empty" } }
+
+  entries.filter(entry => entry.kind == "header").map(header => model.Section {
+    name: header.name,
+    items: items_of(entries, header)
+      .map(item => model.Item { kind: item.kind, percent: item.percent, name: item.name }),
+  })
+}
