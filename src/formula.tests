@@ -160,3 +160,22 @@ test "every change of one byte is read as the model reads it" {
     }
   }
 }
+
+// Tries `start` and each file that adds up to `more` of the lines to it, and notes their verdicts.
+fn try_all_files(start: Str, lines: [Str], more: Int, edit seen: Set<Text>) {
+  expect_model_reading(start)
+  seen.add(verdict(start).trim_chars(ascii_set("0123456789 ")))
+  if more == 0 { return }
+  for line in lines { try_all_files("{start}{line}\n", lines, more - 1, edit seen) }
+}
+
+test "every short file has the model's first mistake, on the model's line" {
+  lines: List<Str> = [
+    "[a]", "[b]", "flour 100 a", "flour 50 b", "add 1 a", "add 0 a", "use 1 a", "use 1 b", "#",
+  ]
+  var seen = Set<Text>()
+  try_all_files("", lines, 5, edit seen)
+
+  // Those files have every kind of mistake between them.
+  expect seen == Set.of(Mistake.all.map(mistake => Text(mistake.word)) + [Text("ok")])
+}

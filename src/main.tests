@@ -2,6 +2,7 @@
 import server/scenarios { CommandResult, run_command }
 import ./model
 import ./model_reader
+import ./untidy
 
 fn expect_run(arguments: Str, input: [u8], expected: CommandResult, files: [(Str, [u8])] = []) {
   scenarios.run(main, autostart: false, files: files, () => {
@@ -254,6 +255,29 @@ fn model_result(input: [u8], tenths: Int) -> CommandResult {
   sections = model_reader.read(input) catch refusal { return refused(1, refusal.message) }
   stdout = model.output(sections, tenths) else return refused(1, "error: too-small")
   CommandResult { stdout }
+}
+
+test "a formula's layout doesn't change its output" (steps: List<model.Step>, style: untidy.Style)
+    with scenarios {
+  sections = model.build(steps)
+  stdout = model.output(sections, 10_000_000)
+  expected = if stdout is some(text) {
+    CommandResult { stdout: text }
+  } else {
+    refused(1, "error: too-small")
+  }
+
+  expect_run("1000000", untidy.in_style(model.source(sections), style), expected)
+}
+
+test "a formula with slips, in any layout, gives just what the models do" (
+  steps: List<model.Step>,
+  slips: List<untidy.Slip>,
+  style: untidy.Style,
+  tenths: DoughTenths,
+) with scenarios {
+  input = untidy.in_style(untidy.with_slips(model.source(model.build(steps)), slips), style)
+  expect_run(model.one_decimal(tenths), input, model_result(input, tenths))
 }
 
 // Changes one byte of a valid formula, or cuts it short there.
