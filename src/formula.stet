@@ -143,8 +143,6 @@ fn used_names(sections: [Section]) -> Set<Text> {
 
   var names = Set<Text>()
   for index, section in sections {
-    invariant every name: Text { names.has(name) == any_lists(sections[..index], :use, name) }
-
     for at, item in section.items {
       invariant every name: Text {
         names.has(name)

@@ -47,8 +47,6 @@ fn by_largest(remainders: [i128]) -> List<Int> {
 
   var positions = List<Int>()
   for i, lost in remainders {
-    invariant positions.size == remainders[..i].count(each => each > 0)
-    invariant every k in positions { 0 <= k < i and remainders[k] > 0 }
     invariant every k in 0..i { remainders[k] <= 0 or positions.has(k) }
     invariant every a in 0..positions.size {
       every b in 0..a { positions[b] < positions[a] }

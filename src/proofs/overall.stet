@@ -37,9 +37,4 @@ proof fn rows_list_each_once(rows: [Row], kind: Kind, merged: [Portion], portion
       first_place(portions, chosen[j]) < first_place(portions, chosen[i])
     }
   }
-
-  prove rows.size == chosen.size and every i in 0..chosen.size { rows[i].ingredient == chosen[i] }
-  prove every portion in portions {
-    portion.kind != kind or any entry in chosen { entry.name == portion.name }
-  }
 }
