@@ -55,7 +55,7 @@ fn by_largest(remainders: [i128]) -> List<Int> {
     if lost > 0 { positions.push(i) }
   }
 
-  positions.sort_by(i => (-remainders[i], i))
+  positions.sort_by(i => -remainders[i])  // This keeps ties in order.
   positions
 }
 
