@@ -33,23 +33,57 @@ arguments or input that can't be read, and otherwise 1. [SPEC.md](SPEC.md) has t
 failures, and [NOTES.md](NOTES.md) has the choices that it left open.
 
 ## What's proved
-- Splitting a total gives one part for each share, and the parts add up to the total (P1). Each part
-  is its exact share rounded down, or one more (P2). No part is negative, and a share of zero gets
-  nothing.
-- The weights in each mix add up to that mix's weight.
+**Reading**, given how the input is cut into lines and what each line says by itself:
+- A formula with mistakes is refused for the first one in the spec's order, with that mistake's word
+  and line. That line is in the file, and isn't blank.
+- Any other formula is read as just the sections and items that its lines hold, in order. There has
+  to be at least one section.
+- In a formula that's been read, no section is empty, nothing is repeated, and no ingredient is both
+  a flour and an add. The flours total 100 in the dough and in each other section that has any. Each
+  `use` names a section further down, and each later section is used further up.
+
+**Splitting** (R3):
+- There's one part for each share, and the parts add up to the total (P1). Each part is its exact
+  share rounded down, or one more (P2).
+- The leftover units go to the largest remainders, earliest first on ties.
+- No part is negative, and a share of zero gets nothing.
+
+**The mixes:**
+- Each section has one mix, with a weight for each of its items, under that item's kind and name.
+  Those weights are the mix's weight split by the items' own percentages (R2), so they add up to it.
+- The first mix weighs GRAMS, and each other weighs exactly what the mixes use of it (R1). The
+  flours and adds of all the mixes add up to GRAMS.
+
+**The overall formula:**
 - Merging items gives exactly one entry for each kind and name other than a `use`, which weighs the
   sum of the matching items (P3).
-- The flours' overall percentages add up to 100.0.
-- Given an add's weight and the total flour, its percentage is rounded half up.
+- Each flour and each add has one row, with all of its weight, in order of first appearance (R4).
+  There are no other rows, and no weight is lost, so the rows add up to GRAMS.
+- The total flour is all of the flour in every mix. The dough is `too-small` just when that's zero.
+- The flours' percentages split 100.0 by their own weights (R5). Each add's percentage is its own
+  weight over that same total flour, rounded half up (R6).
+
+**The command:**
+- All that it writes to standard output is one report, made from the formula that it read and the
+  weight that was asked for. So a formula with a mistake gives no weights.
+- It exits with 0 just when that report was written. Otherwise it prints one error.
+- No input makes it panic, as an overflow or a bad index would. That assumes that memory lasts, and
+  that the system's own calls don't panic or hang.
 
 ## What's only tested
-- Against a plain model, on generated formulas: which parts get the leftover tenths, what each
-  preferment weighs, that the right numbers reach the steps above, and the order and text of the
-  output.
-- On generated formulas: the printed overall weights total GRAMS, and the printed flour percentages
-  total 100.0 (P4).
-- By examples: reading the arguments and the formula, and which failure comes first. Inputs of the
-  largest size, 1 MiB, are run through the built program.
+The proofs start from lines that have been read, and stop at the numbers to be printed. The plain
+models in src/model.tests and src/model_reader.tests call none of the program's code.
+- Cutting the input into lines, and reading one line: comments, spaces, names, numbers and their
+  ranges. The claims use the program's own code for these, so they wouldn't notice a slip there.
+  They're compared with the models on generated formulas with slips and untidy layouts, on every
+  change of one byte in a sample, and on every short number and short file from small alphabets.
+- The order and text of the report, the text of an error, and its exit code. Whole runs are compared
+  with the models on generated formulas, and with the spec's examples.
+- That the weights total GRAMS and the flour percentages 100.0 as they're printed (P4), on generated
+  formulas.
+- By examples: the arguments, files that are missing or unreadable, the size limit, which bytes are
+  valid UTF-8, and output that can't be written. Inputs of the largest size, 1 MiB, are run through
+  the built program.
 
-Overflow, indexes, and that a split's inputs are nonnegative with a positive sum are checked at run
-time wherever they aren't proved.
+Nothing rests on a check at run time alone. The `require`s and `panic`s that are left in the code
+are proved never to fail.

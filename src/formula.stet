@@ -128,6 +128,8 @@ fn Section.has_right_flour_total(self, is_first: Bool) -> Bool {
 
   flours = @items.filter(item => item.kind == :flour)
   if flours.is_empty() { return not is_first }
+
+  // An i128 has room for any number of flours.
   flours.sum(flour => i128(flour.percent.units)) == 100_000
 }
 

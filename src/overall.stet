@@ -94,6 +94,7 @@ fn add_rows(adds: [Portion], total_flour: Grams) -> List<Row> {
   adds.map(add => Row { ingredient: add, percentage: add_percentage(add.weight, total_flour) })
 }
 
+// Adds up portions of one dough, so the sum can't overflow.
 fn total_weight(portions: [Portion]) -> Grams {
   spec total = portions.sum(portion => portion.weight.units)
   proved require total <= max_dough_weight.units, every portion in portions { portion.weight >= 0 }

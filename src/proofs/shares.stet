@@ -1,11 +1,13 @@
 part of shares
 
+// A share's floor is at most the total, and has room for one more unit if it has a remainder.
 proof fn floor_fits(total: Int, share: Int, sum: Int) {
   require total >= 0, 0 <= share <= sum, sum > 0
   claim 0 <= total * share / sum <= total
   claim if total * share % sum > 0 { total * share / sum < total }
 }
 
+// The floors lose less than one unit for each share that has a remainder.
 proof fn floors_add_up(total: Int, sum: Int, shares: [Int], floors: [Int], remainders: [i128]) {
   require total >= 0, sum > 0, floors.size == shares.size, remainders.size == shares.size
   require every i in 0..shares.size {
