@@ -65,6 +65,17 @@ fn read_input(file: Path?) -> List<u8> {
 }
 
 fn run() {
+  // It only fails if one of its steps does, and then with that step's own failure. So a good
+  // formula is never refused here, and a mistake is never reported as some other one.
+  claim if fails BadLine(bad) { formula.read failed BadLine(bad) }
+  claim if fails Failure(failure) {
+    read_arguments failed failure
+      or read_input failed failure
+      or formula.read failed Failure(failure)
+      or overall.summarize failed failure
+      or (failure == :unwritable and io.write_stdout failed _)
+  }
+
   arguments = read_arguments()
   input = read_input(arguments.file)
   scaled = mixes.scale(formula.read(input), arguments.dough_weight)
@@ -74,6 +85,9 @@ fn run() {
 
 fn main() -> u8 {
   claim never panics
+
+  // It refuses nothing of its own accord.
+  claim run.calls.size == 1 and (result == 0) == run returned _
 
   // It either prints the report once and exits with 0, or else prints one error.
   claim io.write_stdout.calls.size <= 1
