@@ -35,7 +35,9 @@ claim before io.write_stdout(output) {
   any report.render(_, _) returned text { output == text.bytes }
 }
 
+// Nothing is printed by another route. `Log` covers every way to write to standard error.
 claim never uses Stdout except [io.write_stdout]
+claim never uses Log except [io.print_error]
 
 data Arguments { dough_weight: DoughWeight, file: Path? }
 
