@@ -6,7 +6,14 @@
 - Does a `use` count against `unused` if it's in the section that it names, or below it? The spec
   says "no `use` names", so it does, and that `use` is then reported as `unknown`.
 - What if the output can't be written? The spec lists no such failure. It's `error: unwritable`, with
-  exit code 1.
+  exit code 1, even after `| head`. Any part of the report that was already written stays.
+- Should a CR with no LF after it be a `syntax` mistake? The spec only ends lines at LF and CRLF, so
+  it's an ordinary character. But then `add 70 water<CR>add 2 salt` is one ingredient, and the dough
+  is scaled without its salt, with no warning. After a `#`, the salt isn't printed at all.
+- Should a name be refused if it holds characters that can't be seen? The spec compares names byte
+  for byte, so it isn't. But then `water` with a no-break space after it, or with a CR at the very
+  end of the file, gets its own overall row beside `water`. And control characters are printed as
+  they are, so a name in someone else's formula can overwrite a weight on a terminal.
 
 ## Rules that must always hold
 1. What I weigh for a mix adds up to that mix's weight, to the tenth of a gram.
@@ -21,8 +28,6 @@
 
 ## Other rules that a user would notice
 - There are no options. `--help` alone is a `usage` error, and `-` is a file's name.
-- Only LF and CRLF end a line. Any other CR, like any other control character or Unicode space, is an
-  ordinary character, which a name may hold and which is printed as it is.
 - Only one byte order mark is dropped. It counts toward the input's size limit.
 - A number may have any count of leading zeros. A well-formed PERCENT that's too large is `range`
   however long it is, but one with four decimals is `syntax`, even if they're zeros.

@@ -63,10 +63,13 @@ failures, and [NOTES.md](NOTES.md) has the choices that it left open.
 - The flours' percentages split 100.0 by their own weights (R5). Each add's percentage is its own
   weight over that same total flour, rounded half up (R6).
 
-**The command:**
+**The command**, given the weight and the bytes that it got from its arguments and input:
 - All that it writes to standard output is one report, made from the formula that it read and the
   weight that was asked for. So a formula with a mistake gives no weights.
-- It exits with 0 just when that report was written. Otherwise it prints one error.
+- It only refuses a formula for the reasons above. Its only other failures come from reading the
+  arguments, reading the input or writing the report.
+- It exits with 0 just when that report was written. Otherwise it prints one error, and that's all
+  that it ever writes to standard error.
 - No input makes it panic, as an overflow or a bad index would. That assumes that memory lasts, and
   that the system's own calls don't panic or hang.
 
@@ -77,8 +80,8 @@ models in src/model.tests and src/model_reader.tests call none of the program's 
   ranges. The claims use the program's own code for these, so they wouldn't notice a slip there.
   They're compared with the models on generated formulas with slips and untidy layouts, on every
   change of one byte in a sample, and on every short number and short file from small alphabets.
-- The order and text of the report, the text of an error, and its exit code. Whole runs are compared
-  with the models on generated formulas, and with the spec's examples.
+- The order and text of the report, how an error's word and line are printed, and its exit code.
+  Whole runs are compared with the models on generated formulas, and with the spec's examples.
 - That the weights total GRAMS and the flour percentages 100.0 as they're printed (P4), on generated
   formulas.
 - By examples: the arguments, files that are missing or unreadable, the size limit, which bytes are
