@@ -1,12 +1,6 @@
 # Notes
 
 ## Open questions about the spec
-- Is a FILE such as `a.txt/b`, where `a.txt` is a file, `missing` or `unreadable`? No such file
-  exists, so it's `missing`.
-- Does a `use` count against `unused` if it's in the section that it names, or below it? The spec
-  says "no `use` names", so it does, and that `use` is then reported as `unknown`.
-- What if the output can't be written? The spec lists no such failure. It's `error: unwritable`, with
-  exit code 1, even after `| head`. Any part of the report that was already written stays.
 - Should a CR with no LF after it be a `syntax` mistake? The spec only ends lines at LF and CRLF, so
   it's an ordinary character. But then `add 70 water<CR>add 2 salt` is one ingredient, and the dough
   is scaled without its salt, with no warning. After a `#`, the salt isn't printed at all.

@@ -53,3 +53,14 @@ if [ -c /dev/full ]; then
   [ "$code" = 1 ]
   echo 'error: unwritable' | diff - err
 fi
+
+# The reader leaves partway through a report that's too long for the pipe, and keeps what it got.
+{ cat loaf; awk 'BEGIN { for (i = 1; i <= 50000; i++) print "add 1", i }'; } > long
+{
+  code=0
+  "$PROGRAM" 800 long 2> err || code=$?
+  echo "$code" > code
+} | head -n 1 > out
+echo 1 | diff - code
+echo 'error: unwritable' | diff - err
+echo '[dough] 800.0' | diff - out
