@@ -188,6 +188,27 @@ test "example: a dough weight of zero" with scenarios {
   expect_run("0", input, refused(2, "error: usage"))
 }
 
+test "a lone CR can't hide the salt in a comment or a name" with scenarios {
+  input = "[dough]\nflour 100 wheat\nadd 70 water{each(" # warm", "")}\radd 2 salt\n"
+  expect_run("1720", input, refused(1, "line 3: syntax"))
+}
+
+test "a line separator can't hide the salt in a comment" with scenarios {
+  input = "\u{feff}[dough]\r\nflour 100 wheat\r\n# and then\u{2028}add 2 salt\r\nadd 70 water\r\n"
+  expect_run("1720", input, refused(1, "line 3: syntax"))
+}
+
+test "backspaces are refused, before their own line's range" with scenarios {
+  backspaces = "\u{8}".repeat(9)
+  input = "[dough]\nflour 100 wheat\nadd 70 water\nadd 0 salt{backspaces}99.9 salt\n"
+  expect_run("1720", input, refused(1, "line 4: syntax"))
+}
+
+test "an earlier line's mistake comes before a zero-width space" with scenarios {
+  input = "[dough]\nflour 100 wheat\nadd 0 water\nadd 2 salt\u{200b}\n"
+  expect_run("1720", input, refused(1, "line 3: range"))
+}
+
 const loaf = "[dough]\nflour 100 wheat\n"
 
 test "usage is checked before the file is looked at" with scenarios {
