@@ -215,6 +215,11 @@ pub fn read(input: [u8]) -> Formula {
     input.utf8() is some(text) and has_content(text.lines(), bad.line_number)
   }
 
+  // No formula is accepted with a refused character anywhere in it, even in a comment.
+  claim if succeeds {
+    input.utf8() is some(text) and every line in text.lines() { is_plain_text(line) }
+  }
+
   text = input.utf8() else fail Failure.encoding
   sections = read_sections(text)
   check_sections(sections)

@@ -161,6 +161,24 @@ test "every change of one byte is read as the model reads it" {
   }
 }
 
+test "an unseen character at any place is read as the model reads it" {
+  // These ranges hold each character that the spec names, and those on either side of it.
+  (first, last) =
+    each((0, 0x21), (0x7e, 0xa1), (0x1fff, 0x2060), (0x2fff, 0x3001), (0xfefe, 0xff00))
+
+  // The second sample's lines have mistakes, which may come before or after the character's.
+  sample = each(
+    "\u{feff}[a]\r\nflour 100 é # c\n\nuse 2 b c\n#\n[b c]\nadd 1 é é",
+    "[a]\nflour 1 é\nadd 1 é\nadd 0 b\n",
+  )
+  for code in first..=last {
+    char = Char.of(u32(code)) else panic("it's no surrogate")
+    for at in 0..=sample.size {
+      if sample.is_boundary(at) { expect_model_reading("{sample[..at]}{char}{sample[at..]}") }
+    }
+  }
+}
+
 // Tries `start` and each file that adds up to `more` of the lines to it, and notes their verdicts.
 fn try_all_files(start: Str, lines: [Str], more: Int, edit seen: Set<Text>) {
   expect_model_reading(start)

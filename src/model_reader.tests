@@ -11,23 +11,34 @@ data Entry { number: Int, section: Int, kind: Text, percent: Int = 0, name: Text
 
 fn refusal(number: Int, word: Str) -> Refusal { Refusal { message: "line {number}: {word}" } }
 
-// Gives the words of each physical line, without its comment.
-fn words_by_line(text: Str) -> List<List<Text>> {
-  var lines: List<List<Text>> = [[]], is_in_word = false, is_in_comment = false
+// A physical line. Its words leave out its comment.
+data Line { words: List<Text> = [], has_refused: Bool = false }
+
+// Takes a character that's neither part of a line end nor the leading byte order mark.
+pub fn is_refused(char: Char) -> Bool {
+  code = Int(char)
+  is_control = code <= 0x1f or 0x7f <= code <= 0x9f
+  (is_control and char != '\t') or [0x2028, 0x2029, 0x200b, 0xfeff].has(code)
+}
+
+fn read_lines(text: Str) -> List<Line> {
+  var lines: List<Line> = [Line {}], is_in_word = false, is_in_comment = false
   chars = text.char_list()
   for i, char in chars {
     if i == 0 and char == '\u{feff}' { continue }
     if char == '\r' and chars.get(i + 1) == '\n' { continue }
     if char == '\n' {
-      lines.push([])
+      lines.push(Line {})
       is_in_word = false
       is_in_comment = false
+    } else if is_refused(char) {
+      lines[lines.size - 1].has_refused = true
     } else if is_in_comment or char == '#' {
       is_in_comment = true
     } else if char == ' ' or char == '\t' {
       is_in_word = false
     } else {
-      edit words = lines[lines.size - 1]
+      edit words = lines[lines.size - 1].words
       if not is_in_word { words.push("") }
       words[words.size - 1].push_char(char)
       is_in_word = true
@@ -87,12 +98,13 @@ fn read_entry(words: [Text], number: Int, section: Int) -> Entry? {
 
 fn first_pass(text: Str) -> List<Entry> {
   var entries = List<Entry>()
-  for i, words in words_by_line(text) {
-    if words.is_empty() { continue }
-
+  for i, line in read_lines(text) {
     number = i + 1
+    if line.has_refused { fail refusal(number, "syntax") }
+    if line.words.is_empty() { continue }
+
     section = entries.last()?.section else 0
-    entry = read_entry(words, number, section) else fail refusal(number, "syntax")
+    entry = read_entry(line.words, number, section) else fail refusal(number, "syntax")
     is_header = entry.kind == "header"
     if not is_header and not (1 <= entry.percent <= 10_000_000) { fail refusal(number, "range") }
 

@@ -59,6 +59,10 @@ const strays: List<Text> = [
   "[]",
   "salt 2 fine",
   "\u{feff}[s3]",
+  "# flour 100 pâte\r\r",
+  "add 1 oil\u{2029}add 1 milk",
+  "add 0 water\u{200b}",
+  "[s0] # \u{85}",
 ]
 
 // Positions and choices wrap around.
