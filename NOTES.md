@@ -1,13 +1,8 @@
 # Notes
 
 ## Open questions about the spec
-- Should a CR with no LF after it be a `syntax` mistake? The spec only ends lines at LF and CRLF, so
-  it's an ordinary character. But then `add 70 water<CR>add 2 salt` is one ingredient, and the dough
-  is scaled without its salt, with no warning. After a `#`, the salt isn't printed at all.
 - Should a name be refused if it holds characters that can't be seen? The spec compares names byte
-  for byte, so it isn't. But then `water` with a no-break space after it, or with a CR at the very
-  end of the file, gets its own overall row beside `water`. And control characters are printed as
-  they are, so a name in someone else's formula can overwrite a weight on a terminal.
+  for byte, so `water` with a no-break space after it gets its own overall row beside `water`.
 
 ## Rules that must always hold
 1. What I weigh for a mix adds up to that mix's weight, to the tenth of a gram.
@@ -19,6 +14,7 @@
    preferment as an ingredient.
 5. The flours' percentages add up to 100.0, and every other percentage is of that same total flour.
 6. A formula with a mistake gives me no weights, just one line that names the first mistake.
+7. A formula with one of the refused characters anywhere in it never gives me weights.
 
 ## Other rules that a user would notice
 - There are no options. `--help` alone is a `usage` error, and `-` is a file's name.

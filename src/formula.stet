@@ -217,11 +217,15 @@ pub fn read(input: [u8]) -> Formula {
 
   // No formula is accepted with a refused character anywhere in it, even in a comment.
   claim if succeeds {
-    input.utf8() is some(text) and every line in text.lines() { is_plain_text(line) }
+    input.utf8() is some(text) and every line in text.lines() { syntax.is_plain_text(line) }
   }
 
   text = input.utf8() else fail Failure.encoding
   sections = read_sections(text)
+  prove every index, line in text.lines() { syntax.is_plain_text(line) } by {
+    prove mistake_at(text.lines(), index + 1) is none
+  }
+
   check_sections(sections)
   if sections.is_empty() { fail Failure.empty }
 

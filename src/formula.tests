@@ -37,7 +37,7 @@ test "sections and items keep their order and their physical lines" {
 test "invalid UTF-8 comes before any line's mistake, even in a comment" {
   // A stray byte, an overlong form, a surrogate, a code past U+10FFFF and a character cut short.
   bad: List<u8> = each([0xff], [0xc0, 0x80], [0xed, 0xa0, 0x80], [0xf4, 0x90, 0x80, 0x80], [0xc3])
-  expect verdict(concat(["nonsense\n#", bad])) == "encoding"
+  expect verdict(concat([each("nonsense\n#", "\u{0}\n#"), bad])) == "encoding"
 }
 
 test "a file without sections is empty" {
@@ -49,9 +49,10 @@ test "only a leading byte order mark is dropped" {
   expect verdict("\n\u{feff}{dough}") == "2 syntax"
 }
 
-test "a CR alone doesn't end a line" {
+test "a CR alone is refused, and doesn't end a line" {
   expect verdict("[dough]\rflour 100 wheat") == "1 syntax"
-  expect read("[dough]\nflour 100 wheat\r").sections[0].items[0].name == "wheat\r"
+  expect verdict("[dough]\nflour 100 wheat{each("\r", "\r\r\n", "\r \n")}") == "2 syntax"
+  expect verdict("{dough}\r") == "3 syntax"
 }
 
 test "an item before any section is a syntax mistake, whatever its range" {

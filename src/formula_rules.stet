@@ -45,15 +45,6 @@ pub spec fn flour_total(section: Section) -> Int {
   section.items.sum(item => if item.kind == :flour { item.percent.units } else { 0 })
 }
 
-// True if a line holds only tabs and printable text, so that no part of it can pass for another
-// line or overwrite one, and it has no zero-width space or stray byte order mark.
-pub spec fn is_plain_text(line: Str) -> Bool {
-  every code in utf8_chars(line) {
-    (code == 0x09 or 0x20 <= code <= 0x7e or code >= 0xa0)
-      and code is not 0x200b | 0x2028 | 0x2029 | 0xfeff
-  }
-}
-
 // What the first pass finds wrong with a line that follows the sections `above`.
 pub spec fn mistake_in_line(above: [Section], line: Line?) -> Mistake? {
   well_formed = line else return :syntax
@@ -85,7 +76,7 @@ pub spec fn with_line(above: [Section], line_number: Int, line: Line?) -> [Secti
   above[..above.size - 1] + [Section { ..current, items }]
 }
 
-// True if the file has such a line, and it's neither empty nor only a comment.
+// True if the file has such a line, and it isn't one that's skipped as blank.
 pub spec fn has_content(lines: [Str], line_number: Int) -> Bool {
   lines.get(line_number - 1) is some(line) and syntax.read_line(line) is not some(:blank)
 }

@@ -8,8 +8,17 @@ pub type Line = blank | header(name: Text) | item(kind: Kind, percent: Text, nam
 
 const spaces = ascii_set(" \t")
 
-// Drops the comment, and leaves one space between words and none around them. This doesn't use
-// `words` or `trim`, which would also take a CR or a form feed for a space.
+// These can't be seen, and could hide an item, overwrite a weight or make one name look like
+// another.
+table is_refused(char: Char) -> Bool {
+  '\t'                                      => false
+  '\u{0}'..='\u{1f}' or '\u{7f}'..='\u{9f}' => true  // control characters
+  '\u{2028}' or '\u{2029}'                  => true  // line and paragraph separators
+  '\u{200b}' or '\u{feff}'                  => true  // zero-width spaces
+  else                                      => false
+}
+
+// Drops the comment, and leaves one space between words and none around them.
 fn normalize(line: Str) -> Text {
   (content, _) = line.cut('#')
   content.split_in(spaces).filter(word => not word.is_empty()).join(" ")
@@ -35,8 +44,22 @@ fn read_item(text: Str) -> Line? {
   if amounts.is_percent(percent) and is_name(name) { :item(kind, percent, name) } else { none }
 }
 
+// True if a line holds only tabs and printable text, so that no part of it can pass for another
+// line or overwrite one, and it has no zero-width space or stray byte order mark.
+pub spec fn is_plain_text(line: Str) -> Bool {
+  every char in line.chars.remaining() {
+    code = Int(char)
+    (code == 0x09 or 0x20 <= code <= 0x7e or code >= 0xa0)
+      and code is not 0x200b | 0x2028 | 0x2029 | 0xfeff
+  }
+}
+
 // Takes a line without its line end, and returns none if it's malformed.
 pub fn read_line(line: Str) -> Line? {
+  claim if result is not none { is_plain_text(line) }
+
+  if line.chars.any(is_refused) { return none }
+
   text = normalize(line)
   if text.is_empty() { return :blank }
   read_header(text) else read_item(text)

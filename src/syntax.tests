@@ -35,8 +35,14 @@ test "malformed items" {
   expect read_line(line) is none
 }
 
+test "a refused character makes any line malformed" {
+  refused = each("\u{0}", "\r", "\u{b}", "\u{c}", "\u{7f}", "\u{85}", "\u{2029}", "\u{feff}")
+  line = each("_", "#_", "[a_b]", "[a] # _", "add_2 salt", "add 2 _salt_")
+  expect read_line(line.replace("_", refused)) is none
+}
+
 test "only spaces and tabs separate words" {
-  other = each("\r", "\u{b}", "\u{c}", "\u{a0}")
+  other = "\u{a0}"
   expect read_line(other) is none
   expect read_line("add{other}2 salt") is none
   expect read_line("add 2 {other}salt{other}") == :item(:add, "2", "{other}salt{other}")

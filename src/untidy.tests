@@ -13,7 +13,7 @@ table Gap.text(self) -> Str {
 table Comment.text(self) -> Str {
   :plain  => "#"
   :header => "#[s1] # twice"
-  :item   => "# flour 100 pâte\r"
+  :item   => "# flour 100 pâte"
 }
 
 // How one line is written. None of it changes what the line means.

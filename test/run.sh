@@ -35,9 +35,12 @@ for name in loaf.txt - --help; do
 done
 
 # A name is printed byte for byte.
-printf '[a\033\rb]\nflour 100 wheat\n' | "$PROGRAM" 1 > out
-printf '[a\033\rb] 1.0\n' > expected
+printf '[a\342\200\214b]\nflour 100 wheat\n' | "$PROGRAM" 1 > out
+printf '[a\342\200\214b] 1.0\n' > expected
 head -n 1 out | cmp expected -
+
+# One that could move a terminal's cursor is never printed.
+printf '[a\033\rb]\nflour 100 wheat\n' | expect_failure 1 'line 1: syntax' 1
 
 expect_failure 2 'error: usage'
 expect_failure 2 'error: missing' 800 nothing
