@@ -209,6 +209,87 @@ test "an earlier line's mistake comes before a zero-width space" with scenarios 
   expect_run("1720", input, refused(1, "line 3: range"))
 }
 
+test "a no-break space doesn't split the water in two" with scenarios {
+  input = """
+    [dough]
+    flour 100 wheat
+    add 60 water\u{a0}
+    use 50 levain
+    [levain]
+    flour 100 rye
+    add 100 water
+
+    """
+  stdout = """
+    [dough] 2100.0
+    flour 1000.0 wheat
+    add 600.0 water
+    use 500.0 levain
+    [levain] 500.0
+    flour 250.0 rye
+    add 250.0 water
+    = overall
+    flour 1000.0 80.0% wheat
+    flour 250.0 20.0% rye
+    add 850.0 68.0% water
+    = flour 1250.0
+
+    """
+  expect_run("2100", input, CommandResult { stdout })
+}
+
+test "pasted spaces part words, and are printed as plain ones" with scenarios {
+  input = """
+    [pâte]
+    \u{3000}flour\u{a0}100\u{2009}farine\u{202f}T65
+    \u{205f}
+    use 50 levain\u{a0}\t dur
+    [levain\u{2003}dur]\u{a0}# stiff
+    flour 100 farine T65
+    add 25 eau
+
+    """
+  stdout = """
+    [pâte] 1500.0
+    flour 1000.0 farine T65
+    use 500.0 levain dur
+    [levain dur] 500.0
+    flour 400.0 farine T65
+    add 100.0 eau
+    = overall
+    flour 1400.0 100.0% farine T65
+    add 100.0 7.1% eau
+    = flour 1400.0
+
+    """
+  expect_run("1500", input, CommandResult { stdout })
+}
+
+test "a no-break space doesn't hide a duplicate" with scenarios {
+  input = "[dough]\nflour 100 wheat\nadd 1 sea salt\nadd 1 sea\u{a0}salt\n"
+  expect_run("1000", input, refused(1, "line 4: duplicate"))
+}
+
+test "capitals and the Persian joiner are kept" with scenarios {
+  egg = "\u{62a}\u{62e}\u{645}\u{200c}\u{645}\u{631}\u{63a}"
+  input = "[dough]\nflour 100 wheat\nadd 40 water\nadd 30 Water\nadd 10 {egg}\n"
+  stdout = """
+    [dough] 1800.0
+    flour 1000.0 wheat
+    add 400.0 water
+    add 300.0 Water
+    add 100.0 {egg}
+    = overall
+    flour 1000.0 100.0% wheat
+    add 400.0 40.0% water
+    add 300.0 30.0% Water
+    add 100.0 10.0% {egg}
+    = flour 1000.0
+
+    """
+  expect_run("1800", input, CommandResult { stdout })
+}
+
 const loaf = "[dough]\nflour 100 wheat\n"
 
 test "usage is checked before the file is looked at" with scenarios {
