@@ -73,6 +73,16 @@ test "a section's name can't be repeated, nor a kind and name within one section
   expect verdict("{dough}use 1 a\n[a]\nflour 100 wheat") == "ok"
 }
 
+test "names are compared once their spaces are plain" {
+  for space in model_reader.spaces {
+    expect verdict("{dough}use 1 a{space}b\n[a {space}b]{space}\nadd 1 water") == "ok"
+    expect verdict("{dough}[a b]\n[a{space}b]") == "4 duplicate"
+    expect verdict("{dough}add 1 wheat{space}") == "3 conflict"
+    expect verdict("{dough}[a{space}]") == "3 syntax"
+    expect verdict("{dough}add 1 {space}") == "3 syntax"
+  }
+}
+
 test "names are compared byte for byte" {
   expect verdict("{dough}add 1 Wheat\nadd 1 \u{e9}\nadd 1 e\u{301}") == "ok"
 }

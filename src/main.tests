@@ -315,6 +315,12 @@ test "too-large comes before encoding" with scenarios {
   expect_run("1 a.txt", "", refused(1, "error: too-large"), files: [("a.txt", over_limit)])
 }
 
+test "the size limit counts a space's bytes as they were given" with scenarios {
+  padding = "#".repeat(1_048_576 - 3)
+  expect_run("1", "\u{3000}{padding}", refused(1, "error: empty"))
+  expect_run("1", "\u{3000}{padding}#", refused(1, "error: too-large"))
+}
+
 test "no input is an empty formula" with scenarios {
   expect_run("1", "", refused(1, "error: empty"))
 }

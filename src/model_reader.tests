@@ -21,6 +21,9 @@ pub fn is_refused(char: Char) -> Bool {
   (is_control and char != '\t') or [0x2028, 0x2029, 0x200b, 0xfeff].has(code)
 }
 
+pub const spaces: List<Char> = " \t\u{a0}\u{202f}\u{205f}\u{3000}".char_list()
+  + "\u{2000}\u{2001}\u{2002}\u{2003}\u{2004}\u{2005}\u{2006}\u{2007}\u{2008}\u{2009}\u{200a}".char_list()
+
 fn read_lines(text: Str) -> List<Line> {
   var lines: List<Line> = [Line {}], is_in_word = false, is_in_comment = false
   chars = text.char_list()
@@ -35,7 +38,7 @@ fn read_lines(text: Str) -> List<Line> {
       lines[lines.size - 1].has_refused = true
     } else if is_in_comment or char == '#' {
       is_in_comment = true
-    } else if char == ' ' or char == '\t' {
+    } else if spaces.has(char) {
       is_in_word = false
     } else {
       edit words = lines[lines.size - 1].words

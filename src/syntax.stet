@@ -64,3 +64,24 @@ pub fn read_line(line: Str) -> Line? {
   if text.is_empty() { return :blank }
   read_header(text) else read_item(text)
 }
+
+spec fn looks_like_space(char: Char) -> Bool {
+  code = Int(char)
+  code is 0x09 | 0x20 | 0xa0 | 0x2000..=0x200a | 0x202f | 0x205f | 0x3000
+}
+
+// True if two lines differ only in which space stands at each place.
+spec fn looks_same(one: Str, other: Str) -> Bool {
+  these = one.chars.remaining()
+  those = other.chars.remaining()
+  these.size == those.size and every i in 0..these.size {
+    these[i] == those[i] or (looks_like_space(these[i]) and looks_like_space(those[i]))
+  }
+}
+
+// The choice of space never changes a name, or anything else that a line says.
+pub proof fn spaces_are_alike(one: Str, other: Str) {
+  require looks_same(one, other)
+
+  claim read_line(one) == read_line(other)
+}

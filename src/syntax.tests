@@ -1,3 +1,5 @@
+import ./model_reader
+
 test "a line of spaces, tabs and a comment is blank" {
   expect read_line(each("", " \t ", "# [dough]", "\t# one # two")) == :blank
 }
@@ -46,4 +48,21 @@ test "only spaces and tabs separate words" {
   expect read_line(other) is none
   expect read_line("add{other}2 salt") is none
   expect read_line("add 2 {other}salt{other}") == :item(:add, "2", "{other}salt{other}")
+}
+
+test "every character is refused, is a space or stays as it is" {
+  for code in 0..=0x10ffff {
+    char = Char.of(u32(code)) else continue
+    expected: Line? = if model_reader.is_refused(char) or char is '[' | ']' {
+      none
+    } else if char == '#' {
+      :item(:add, "1", "a")
+    } else if model_reader.spaces.has(char) {
+      :item(:add, "1", "a b")
+    } else {
+      :item(:add, "1", "a{char}b{char}")
+    }
+
+    expect (code, read_line("add 1 a{char}b{char}")) == (code, expected)
+  }
 }

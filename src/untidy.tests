@@ -1,13 +1,20 @@
 // Formulas as people really write them: in any layout, and with slips.
+import ./model_reader { spaces }
 
-type Gap = space | tab | mixed
+type Gap = space | tab | mixed | pasted(u8) | pasted_run(u8, u8)
 type Zeros = three_decimals | fewest | leading
 type Comment = plain | header | item
 
-table Gap.text(self) -> Str {
-  :space => " "
-  :tab   => "\t"
-  :mixed => " \t  "
+fn any_space(choice: u8) -> Char { spaces[Int(choice) % spaces.size] }
+
+fn Gap.text(self) -> Text {
+  match self {
+    :space => " "
+    :tab => "\t"
+    :mixed => " \t  "
+    :pasted(choice) => "{any_space(choice)}"
+    :pasted_run(first, last) => "{any_space(first)} {any_space(last)}"
+  }
 }
 
 table Comment.text(self) -> Str {
