@@ -1,8 +1,7 @@
 # Notes
 
 ## Open questions about the spec
-- Should a name be refused if it holds characters that can't be seen? The spec compares names byte
-  for byte, so `water` with a no-break space after it gets its own overall row beside `water`.
+None.
 
 ## Rules that must always hold
 1. What I weigh for a mix adds up to that mix's weight, to the tenth of a gram.
@@ -15,6 +14,10 @@
 5. The flours' percentages add up to 100.0, and every other percentage is of that same total flour.
 6. A formula with a mistake gives me no weights, just one line that names the first mistake.
 7. A formula with one of the refused characters anywhere in it never gives me weights.
+8. Putting any of the spec's spaces in place of a plain space never changes the answer, so long as
+   the input stays within the size limit.
+9. Every character that the spec doesn't name stays as it is. It's never refused, or taken for a
+   space.
 
 ## Other rules that a user would notice
 - There are no options. `--help` alone is a `usage` error, and `-` is a file's name.

@@ -6,8 +6,6 @@ pub type Kind = flour | add | use
 // An item's percentage is well formed, but it may be out of range.
 pub type Line = blank | header(name: Text) | item(kind: Kind, percent: Text, name: Text)
 
-const spaces = ascii_set(" \t")
-
 // These can't be seen, and could hide an item, overwrite a weight or make one name look like
 // another.
 table is_refused(char: Char) -> Bool {
@@ -18,10 +16,33 @@ table is_refused(char: Char) -> Bool {
   else                                      => false
 }
 
+// Gives a plain space for each character that counts as one, and leaves any other as it is.
+table as_plain(char: Char) -> Char {
+  '\t' or '\u{a0}' or '\u{2000}'..='\u{200a}' or '\u{202f}' or '\u{205f}' or '\u{3000}' => ' '
+  else => char
+}
+
+spec fn plain_bytes(chars: [Char]) -> [u8] { chars.map(as_plain).flat_map(char => "{char}".bytes) }
+
+fn with_plain_spaces(line: Str) -> Text {
+  claim result.bytes == plain_bytes(line.chars.remaining())
+
+  var text = ""
+  for char in line.chars {
+    invariant text.bytes + plain_bytes(_rest.chars.remaining())
+      == plain_bytes(line.chars.remaining())
+
+    text.push_char(as_plain(char))
+  }
+
+  text
+}
+
 // Drops the comment, and leaves one space between words and none around them.
 fn normalize(line: Str) -> Text {
-  (content, _) = line.cut('#')
-  content.split_in(spaces).filter(word => not word.is_empty()).join(" ")
+  plain = with_plain_spaces(line)
+  (content, _) = plain.cut('#')
+  content.split(' ').filter(word => not word.is_empty()).join(" ")
 }
 
 fn is_name(text: Str) -> Bool {
@@ -84,4 +105,9 @@ pub proof fn spaces_are_alike(one: Str, other: Str) {
   require looks_same(one, other)
 
   claim read_line(one) == read_line(other)
+
+  prove one.chars.remaining().map(as_plain) == other.chars.remaining().map(as_plain)
+  prove one.chars.any(is_refused) == other.chars.any(is_refused)
+  prove with_plain_spaces(one) == with_plain_spaces(other)
+  prove normalize(one) == normalize(other)
 }

@@ -43,8 +43,8 @@ test "a refused character makes any line malformed" {
   expect read_line(line.replace("_", refused)) is none
 }
 
-test "only spaces and tabs separate words" {
-  other = "\u{a0}"
+test "only the spec's spaces separate words" {
+  other = each("\u{ad}", "\u{1680}", "\u{180e}", "\u{200c}", "\u{2060}")
   expect read_line(other) is none
   expect read_line("add{other}2 salt") is none
   expect read_line("add 2 {other}salt{other}") == :item(:add, "2", "{other}salt{other}")

@@ -66,6 +66,18 @@ awk 'BEGIN {
 }' | scale
 expect_line '= flour 1000000.0'
 
+# A name of 131,000 words, each after a run of three kinds of space.
+awk 'BEGIN {
+  printf "[dough]\nflour 100"
+  for (i = 0; i < 131000; i++) printf "\302\240\343\200\200\t\303\251"
+}' | scale
+awk 'BEGIN {
+  printf "flour 1000000.0"
+  for (i = 0; i < 131000; i++) printf " \303\251"
+  print ""
+}' > expected
+sed -n 2p out | cmp expected -
+
 # One more byte is too many.
 echo >> formula
 code=0
