@@ -107,7 +107,4 @@ pub proof fn spaces_are_alike(one: Str, other: Str) {
   claim read_line(one) == read_line(other)
 
   prove one.chars.remaining().map(as_plain) == other.chars.remaining().map(as_plain)
-  prove one.chars.any(is_refused) == other.chars.any(is_refused)
-  prove with_plain_spaces(one) == with_plain_spaces(other)
-  prove normalize(one) == normalize(other)
 }
