@@ -32,7 +32,20 @@ A failure is one line on standard error, such as `line 3: syntax`. The exit code
 arguments or input that can't be read, and otherwise 1. [SPEC.md](SPEC.md) has the format and the
 failures, and [NOTES.md](NOTES.md) has the choices that it left open.
 
+## Pasted text
+A line is a `syntax` mistake if it holds a control character other than a tab, such as a CR with no
+LF after it, or a line or paragraph separator, a zero-width space or a stray byte order mark. That
+goes for comments too. No-break, thin and wide spaces count as plain ones. SPEC.md lists them all.
+
+Every other character stays as it is, and names are compared byte for byte. So `Water` isn't
+`water`, and other names that look alike, such as an accent typed in two ways, are still different
+ingredients.
+
 ## What's proved
+**Unseen characters**, given how the input is cut into lines:
+- A formula is never accepted if any of its lines holds a refused character, even in a comment.
+- A line is read the same whichever of the spec's spaces stands in place of a plain one.
+
 **Reading**, given how the input is cut into lines and what each line says by itself:
 - A formula with mistakes is refused for the first one in the spec's order, with that mistake's word
   and line. That line is in the file, and isn't blank.
@@ -74,12 +87,18 @@ failures, and [NOTES.md](NOTES.md) has the choices that it left open.
   that the system's own calls don't panic or hang.
 
 ## What's only tested
-The proofs start from lines that have been read, and stop at the numbers to be printed. The plain
-models in src/model.tests and src/model_reader.tests call none of the program's code.
+Apart from those on unseen characters, the proofs start from lines that have been read. They stop at
+the numbers to be printed. The plain models in src/model.tests and src/model_reader.tests call none
+of the program's code.
 - Cutting the input into lines, and reading one line: comments, spaces, names, numbers and their
   ranges. The claims use the program's own code for these, so they wouldn't notice a slip there.
   They're compared with the models on generated formulas with slips and untidy layouts, on every
   change of one byte in a sample, and on every short number and short file from small alphabets.
+- Telling a lone CR from a line end, and a stray byte order mark from the leading one. That a
+  refused character's mistake is `syntax`, and that a whole run is the same with any spaces. Each
+  character that the spec names is tried at every place in two samples, and the untidy layouts have
+  every space.
+- That no other character is refused or changed. Each one in Unicode is tried in a name.
 - The order and text of the report, how an error's word and line are printed, and its exit code.
   Whole runs are compared with the models on generated formulas, and with the spec's examples.
 - That the weights total GRAMS and the flour percentages 100.0 as they're printed (P4), on generated

@@ -65,8 +65,8 @@ fn read_item(text: Str) -> Line? {
   if amounts.is_percent(percent) and is_name(name) { :item(kind, percent, name) } else { none }
 }
 
-// True if a line holds only tabs and printable text, so that no part of it can pass for another
-// line or overwrite one, and it has no zero-width space or stray byte order mark.
+// True if a line has no control character but tabs, no line or paragraph separator, no zero-width
+// space and no byte order mark.
 pub spec fn is_plain_text(line: Str) -> Bool {
   every char in line.chars.remaining() {
     code = Int(char)
