@@ -48,7 +48,7 @@ ingredients.
 
 **Reading**, given how the input is cut into lines and what each line says by itself:
 - A formula with mistakes is refused for the first one in the spec's order, with that mistake's word
-  and line. That line is in the file, and isn't blank.
+  and line. That line is in the file, and isn't one that's skipped as blank.
 - Any other formula is read as just the sections and items that its lines hold, in order. There has
   to be at least one section.
 - In a formula that's been read, no section is empty, nothing is repeated, and no ingredient is both
