@@ -8,6 +8,9 @@ pub type DoughWeight = Grams where 0.1 <= it <= max_dough_weight
 pub type Percent = Decimal(3)
 pub type ItemPercent = Percent where 0.001 <= it <= 10_000
 
+// How many pieces one line of the orders asks for.
+pub type Count = Int where 1 <= it <= 100_000
+
 fn is_digits(text: Str) -> Bool {
   not text.is_empty() and text.bytes.all(byte => byte.is_digit())
 }
@@ -19,9 +22,12 @@ fn is_number(text: Str, max_decimals: Int) -> Bool {
   is_digits(whole) and is_digits(decimals) and decimals.size <= max_decimals
 }
 
+// Tests only how a weight is written, and not its range.
+pub fn is_weight(text: Str) -> Bool { is_number(text, max_decimals: 1) }
+
 // Returns none if the text is malformed or out of range.
 pub fn read_dough_weight(text: Str) -> DoughWeight? {
-  if not is_number(text, max_decimals: 1) { return none }
+  if not is_weight(text) { return none }
   DoughWeight.of(try Grams.read(text))
 }
 
@@ -34,3 +40,9 @@ pub fn read_percent(text: Str) -> ItemPercent? {
 
   ItemPercent.of(try Percent.read(text))
 }
+
+// Tests only how a count is written, and not its range.
+pub fn is_count(text: Str) -> Bool { is_digits(text) }
+
+// Returns none if the text is malformed or out of range.
+pub fn read_count(text: Str) -> Count? { Count.of(try text.parse_digits(10)) }

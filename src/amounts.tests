@@ -24,16 +24,25 @@ test "a percentage is from 0.001 to 10000" {
   expect read_percent(each("0", "0.000", "10000.001", "18446744073709551617")) is none
 }
 
+test "a count is a whole number from 1 to 100000" {
+  expect read_count("1") == 1
+  expect read_count("100000") == 100_000
+  expect read_count(each("0", "100001", "9223372036854775808", "18446744073709551617")) is none
+  expect not is_count("1.0")
+}
+
 test "a number is only ASCII digits, with digits on both sides of any point" {
   text = each("", ".", "1.", ".5", "+1", "-1", "1e2", "1.2.3", "1,5", "1_0", " 1", "1%", "٣")
   expect read_dough_weight(text) is none
   expect not is_percent(text)
+  expect not is_count(text)
 }
 
 test "leading zeros don't count, however many there are" {
   text = "0".repeat(5000) + "12.5"
   expect read_dough_weight(text) == 12.5
   expect read_percent(text) == 12.5
+  expect read_count("0".repeat(5000) + "12") == 12
 }
 
 // Every text of up to `size` characters from `alphabet`.
@@ -55,5 +64,10 @@ test "every short number is read as the model reads it" {
       expected_percent: Int? = if 1 <= units <= 10_000_000 { units } else { none }
       expect (text, read_percent(text)?.units) == (text, expected_percent)
     }
+
+    pieces = model_reader.read_number(text, max_decimals: 0)
+    expect (text, is_count(text)) == (text, pieces is not none)
+    expected_count = if pieces is some(count) and 1 <= count <= 100_000 { pieces } else { none }
+    expect (text, read_count(text).map(count => Int(count))) == (text, expected_count)
   }
 }

@@ -1,10 +1,16 @@
-// Reads one line of a formula, without looking at the others.
+// Reads one line of a formula or of the orders, without looking at the others.
 import ./amounts
 
 pub type Kind = flour | add | use
 
 // An item's percentage is well formed, but it may be out of range.
 pub type Line = blank | header(name: Text) | item(kind: Kind, percent: Text, name: Text)
+
+// An order's numbers are well formed too, and may be out of range.
+pub type OrderLine =
+  | blank
+  | make(count: Text, grams: Text, name: Text)
+  | loss(percent: Text, name: Text)
 
 // These can't be seen, and could hide an item, overwrite a weight or make one name look like
 // another.
@@ -86,6 +92,29 @@ pub fn read_line(line: Str) -> Line? {
   read_header(text) else read_item(text)
 }
 
+fn read_make(text: Str) -> OrderLine? {
+  (count, some(rest)) = (try text.strip_prefix("make ")).cut(' ') else return none
+  (grams, some(name)) = rest.cut(' ') else return none
+  if not (amounts.is_count(count) and amounts.is_weight(grams) and is_name(name)) { return none }
+  :make(count, grams, name)
+}
+
+fn read_loss(text: Str) -> OrderLine? {
+  (percent, some(name)) = (try text.strip_prefix("loss ")).cut(' ') else return none
+  if amounts.is_percent(percent) and is_name(name) { :loss(percent, name) } else { none }
+}
+
+// Does for a line of the orders what `read_line` does for one of a formula.
+pub fn read_order_line(line: Str) -> OrderLine? {
+  claim if result is not none { is_plain_text(line) }
+
+  if line.chars.any(is_refused) { return none }
+
+  text = normalize(line)
+  if text.is_empty() { return :blank }
+  read_make(text) else read_loss(text)
+}
+
 spec fn looks_like_space(char: Char) -> Bool {
   code = Int(char)
   code is 0x09 | 0x20 | 0xa0 | 0x2000..=0x200a | 0x202f | 0x205f | 0x3000
@@ -105,6 +134,7 @@ pub proof fn spaces_are_alike(one: Str, other: Str) {
   require looks_same(one, other)
 
   claim read_line(one) == read_line(other)
+  claim read_order_line(one) == read_order_line(other)
 
   prove one.chars.remaining().map(as_plain) == other.chars.remaining().map(as_plain)
 }

@@ -66,3 +66,39 @@ test "every character is refused, is a space or stays as it is" {
     expect (code, read_line("add 1 a{char}b{char}")) == (code, expected)
   }
 }
+
+test "a line of the orders is a make, a loss or blank" {
+  expect read_order_line("make 10 900 country") == :make("10", "900", "country")
+  expect read_order_line(" make\t03  33.4 rye\u{a0} loaf#rolls") == :make("03", "33.4", "rye loaf")
+  expect read_order_line("loss\u{3000}2.125 7 grain # bowl") == :loss("2.125", "7 grain")
+  expect read_order_line(each("", " \t", "# make 1 1 a")) == :blank
+}
+
+test "malformed orders" {
+  line = each(
+    "make",
+    "make 10 900",
+    "make 900 country",
+    "make ten 900 country",
+    "make 1.0 900 country",
+    "make +1 900 country",
+    "make 10 900.00 country",
+    "make 10 900g country",
+    "make 10 900 [country]",
+    "Make 10 900 country",
+    "make10 900 country",
+    "loss 2",
+    "loss 2% country",
+    "loss 2.0000 country",
+    "loss 2 a]b",
+    "[country]",
+    "use 2 country",
+  )
+  expect read_order_line(line) is none
+}
+
+test "a refused character makes any order malformed" {
+  refused = each("\u{0}", "\r", "\u{7f}", "\u{85}", "\u{2028}", "\u{200b}", "\u{feff}")
+  line = each("_", "#_", "make 1 1 a_b", "make 1 1 a # _", "loss_2 a", "loss 2 a_")
+  expect read_order_line(line.replace("_", refused)) is none
+}
