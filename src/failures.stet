@@ -12,7 +12,7 @@ pub table Failure | word: Str    | exit_code: u8 {
   unwritable      | "unwritable" | 1
 }
 
-// What can be wrong with one line of a formula.
+// What can be wrong with one line of a file.
 pub table Mistake | word: Str {
   syntax          | "syntax"
   range           | "range"
@@ -22,6 +22,11 @@ pub table Mistake | word: Str {
   unused          | "unused"
   flour_total     | "flour-total"
   unknown         | "unknown"
+  differs         | "differs"
 }
 
 pub data BadLine { line_number: Int, mistake: Mistake }
+
+// A failure in one of a day's files, which goes by the name that it was given as.
+pub data BadFile { name: Text, problem: Problem }
+pub type Problem = whole(Failure) | line(BadLine)

@@ -206,5 +206,7 @@ test "every short file has the model's first mistake, on the model's line" {
   try_all_files("", lines, 5, edit seen)
 
   // Those files have every kind of mistake between them.
-  expect seen == Set.of(Mistake.all.map(mistake => Text(mistake.word)) + [Text("ok")])
+  // It takes two files to differ.
+  possible = Mistake.all.filter(mistake => mistake != :differs)
+  expect seen == Set.of(possible.map(mistake => Text(mistake.word)) + [Text("ok")])
 }

@@ -1,0 +1,70 @@
+import ./failures { Mistake }
+
+// The files are named 1, 2 and so on.
+pub fn book_of(texts: [Str]) -> Book {
+  var files = List<FormulaFile>()
+  for index, text in texts {
+    files.push(FormulaFile { name: "{index + 1}", formula: formula.read(text) })
+  }
+
+  gather(files)
+}
+
+fn names_in(texts: [Str]) -> Text {
+  book_of(texts).sections.map(section => section.name).join(" ")
+}
+
+fn clash(name: Str, line_number: Int, mistake: Mistake) -> BadFile {
+  BadFile { name, problem: :line(BadLine { line_number, mistake }) }
+}
+
+fn expect_clash(texts: [Str], expected: BadFile) { expect book_of(texts) fails BadFile(expected) }
+
+const levain = "[levain]\nflour 100 rye\nadd 100 water\n"
+const country = "[country]\nflour 100 wheat\nuse 20 levain\n{levain}"
+const rye = "[rye]\nflour 100 rye\nuse 80 levain\n{levain}"
+
+test "a shared section comes once, at its last appearance" {
+  expect names_in([country, rye]) == "country rye levain"
+  expect names_in([levain, rye, country]) == "rye country levain"
+  expect names_in([country, rye, country]) == "rye country levain"
+}
+
+test "how a shared section is written doesn't matter" {
+  expect names_in([country, "\n[levain] # wet\nflour 0100.0 rye\n\nadd 100.000\twater"])
+    == "country levain"
+}
+
+test "a section differs if its items, their order or their percentages do" {
+  items = each(
+    "flour 100 rye",
+    "flour 100 rye\nadd 100 water\nadd 1 salt",
+    "flour 100 rye\nadd 100.001 water",
+    "flour 100 rye\nadd 100 milk",
+    "add 100 water\nflour 100 rye",
+    "flour 100 rye\nuse 100 water\n[water]\nadd 1 ice",
+  )
+  expect_clash([country, "# mine\n[levain]\n{items}"], clash("2", 2, :differs))
+}
+
+test "a flour in one file can't be an add in another" {
+  expect_clash([country, levain, "[a]\nflour 100 oat\nadd 5 wheat"], clash("3", 3, :conflict))
+  expect_clash([country, "[a]\nflour 100 water"], clash("2", 2, :conflict))
+}
+
+test "a section's name never conflicts with an ingredient's" {
+  expect names_in([country, "[a]\nflour 100 levain\nuse 1 water\n[water]\nadd 1 country"])
+    == "country levain a water"
+}
+
+test "the first clash is reported, file by file and then line by line" {
+  conflict_first = "[a]\nflour 100 water\nuse 1 levain\n[levain]\nadd 1 salt"
+  header_first = "[levain]\nflour 100 water"
+  expect_clash([country, conflict_first, header_first], clash("2", 2, :conflict))
+  expect_clash([country, header_first, conflict_first], clash("2", 1, :differs))
+}
+
+test "two files can't make a cycle" {
+  backward = "[levain]\nflour 100 rye\nuse 1 country\n[country]\nflour 100 wheat"
+  expect_clash([country, backward], clash("2", 1, :differs))
+}
