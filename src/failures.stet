@@ -9,6 +9,7 @@ pub table Failure | word: Str    | exit_code: u8 {
   encoding        | "encoding"   | 1
   empty           | "empty"      | 1
   too_small       | "too-small"  | 1
+  too_heavy       | "too-heavy"  | 1
   unwritable      | "unwritable" | 1
 }
 

@@ -49,7 +49,7 @@ pub spec fn is_mix_of(mix: Mix, section: Section) -> Bool {
 }
 
 // Splits a section's weight among its items, in tenths of a gram (R2).
-fn weigh(section: Section, weight: Grams) -> Mix {
+pub fn weigh(section: Section, weight: Grams) -> Mix {
   proved require weight >= 0, section.items.size > 0
   claim result.weight == weight and is_mix_of(result, section)
 
@@ -64,7 +64,7 @@ fn weigh(section: Section, weight: Grams) -> Mix {
 }
 
 // Adds what a mix uses of other sections to the weights that are needed of them.
-fn add_uses(edit needed: Map<Text, Grams>, mix: Mix) {
+pub fn add_uses(edit needed: Map<Text, Grams>, mix: Mix) {
   proved require (every _, weight in needed { weight >= 0 }),
     needed.values().sum(weight => weight.units) + mix.weight.units <= Int.max_value()
   claim never panics
