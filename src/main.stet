@@ -1,59 +1,63 @@
 // bakers GRAMS [FILE]
+// bakers day ORDERS FILE...
 //
-// Scales the formula in FILE, or on standard input, to a dough of GRAMS.
+// Scales the formula in FILE, or on standard input, to a dough of GRAMS. With `day`, it plans the
+// bake that ORDERS asks for, from the formulas in the FILEs.
 import io
+import system { Setting }
 import ./amounts { DoughWeight }
-import ./failures { BadLine, Failure }
+import ./book { Book, FormulaFile }
+import ./day
+import ./failures { BadFile, BadLine, Failure, Problem }
 import ./formula
 import ./mixes
+import ./orders { Orders }
 import ./overall
 import ./report
 
 const max_input_bytes = 1_048_576
 
-// Each step is given what the one before it returned. So all that's printed is the report on the
-// formula that was read, at the weight that was asked for, and a mistake gives no weights.
-claim before read_input(file) {
-  any read_arguments() returned arguments { identical(file, arguments.file) }
+// Each step is given what the one before it returned. So all that's printed is the report or the
+// sheet that was asked for, and a mistake gives no weights.
+claim before make_report(given) {
+  any read_arguments() returned command { command is :scale(asked) and identical(given, asked) }
 }
 
-claim before formula.read(source) {
-  any read_input(_) returned input { source == input }
-}
-
-claim before mixes.scale(given, dough_weight) {
-  formula.read returned given
-    and any read_arguments() returned arguments { dough_weight == arguments.dough_weight }
-}
-
-claim before report.render(shown, summary) {
-  (any mixes.scale(_, _) returned scaled { shown == scaled })
-    and overall.summarize(shown) returned summary
+claim before make_sheet(given) {
+  any read_arguments() returned command { command is :day(asked) and identical(given, asked) }
 }
 
 claim before io.write_stdout(output) {
-  any report.render(_, _) returned text { output == text.bytes }
+  (any make_report(_) returned text { output == text.bytes })
+    or any make_sheet(_) returned text { output == text.bytes }
 }
 
 // Nothing is printed by another route. `Log` covers every way to write to standard error.
 claim never uses Stdout except [io.write_stdout]
 claim never uses Log except [io.print_error]
 
-data Arguments { dough_weight: DoughWeight, file: Path? }
+data ScaleArguments { dough_weight: DoughWeight, file: Path? }
+data DayArguments { orders_file: Setting, formula_files: List<Setting> }
+type Command = scale(ScaleArguments) | day(DayArguments)
 
-// This doesn't use std/cli, since the spec has no options and any second argument names a file.
-fn read_arguments() -> Arguments {
+fn path_of(name: Setting) -> Path {
+  // No file has an empty name, but opening one would fail as `invalid`, and not as `missing`.
+  if name == "" { fail Failure.missing }
+  "{name}"
+}
+
+// This doesn't use std/cli, since the spec has no options and any later argument names a file.
+fn read_arguments() -> Command {
   words = Env.args()
+  if words.size >= 3 and words[0] == "day" {
+    return :day(DayArguments { orders_file: words[1], formula_files: words[2..] })
+  }
+
   if not (1 <= words.size <= 2) { fail Failure.usage }
 
   dough_weight = amounts.read_dough_weight(words[0]) else fail Failure.usage
-  if words.size == 1 { return Arguments { dough_weight, file: none } }
-
-  // No file has an empty name, but opening one would fail as `invalid`, and not as `missing`.
-  if words[1] == "" { fail Failure.missing }
-
-  file: Path = "{words[1]}"
-  Arguments { dough_weight, file }
+  file: Path? = if words.size == 2 { path_of(words[1]) } else { none }
+  :scale(ScaleArguments { dough_weight, file })
 }
 
 fn read_input(file: Path?) -> List<u8> {
@@ -66,22 +70,77 @@ fn read_input(file: Path?) -> List<u8> {
   }
 }
 
-fn run() {
+fn make_report(arguments: ScaleArguments) -> Text {
+  // Here too, each step is given what the one before it returned.
+  claim before read_input(file) { identical(file, arguments.file) }
+  claim before formula.read(source) {
+    any read_input(_) returned input { source == input }
+  }
+
+  claim before mixes.scale(given, dough_weight) {
+    formula.read returned given and dough_weight == arguments.dough_weight
+  }
+
+  claim before report.render(shown, summary) {
+    (any mixes.scale(_, _) returned scaled { shown == scaled })
+      and overall.summarize(shown) returned summary
+  }
+
+  claim if succeeds { report.render returned result }
+
   // It only fails if one of its steps does, and then with that step's own failure. So a good
   // formula is never refused here, and a mistake is never reported as some other one.
   claim if fails BadLine(bad) { formula.read failed BadLine(bad) }
   claim if fails Failure(failure) {
-    read_arguments failed failure
-      or read_input failed failure
+    read_input failed failure
       or formula.read failed Failure(failure)
       or overall.summarize failed failure
+  }
+
+  input = read_input(arguments.file)
+  scaled = mixes.scale(formula.read(input), arguments.dough_weight)
+  report.render(scaled, overall.summarize(scaled))
+}
+
+fn read_formula_file(name: Setting) -> FormulaFile {
+  FormulaFile { name: copy Str(name), formula: formula.read(read_input(path_of(name))) }
+}
+
+// Puts a file's name on whatever goes wrong while it's read.
+fn in_file<T>(name: Str, read: fn() -> T fails Failure | BadLine) -> T {
+  read() catch e {
+    match e {
+      Failure(failure) => fail BadFile { name, problem: :whole(failure) }
+      BadLine(bad) => fail BadFile { name, problem: :line(bad) }
+    }
+  }
+}
+
+fn make_sheet(arguments: DayArguments) -> Text {
+  files = arguments.formula_files.map(name => in_file(name, () => read_formula_file(name)))
+  recipes = book.gather(files)
+  orders_file = arguments.orders_file
+  ordered = in_file(orders_file, () => orders.read(read_input(path_of(orders_file)), recipes))
+  batches = day.plan(recipes, ordered)
+  report.render_sheet(ordered.makes, batches, day.add_up(batches))
+}
+
+fn run() {
+  // It too only fails as one of its steps did.
+  claim if fails BadLine(bad) { make_report failed BadLine(bad) }
+  claim if fails BadFile(bad) { make_sheet failed BadFile(bad) }
+  claim if fails Failure(failure) {
+    read_arguments failed failure
+      or make_report failed Failure(failure)
+      or make_sheet failed Failure(failure)
       or (failure == :unwritable and io.write_stdout failed _)
   }
 
-  arguments = read_arguments()
-  input = read_input(arguments.file)
-  scaled = mixes.scale(formula.read(input), arguments.dough_weight)
-  text = report.render(scaled, overall.summarize(scaled))
+  text = match read_arguments() {
+    :scale(arguments) => make_report(arguments)
+    :day(arguments) => make_sheet(arguments)
+  }
+
   io.write_stdout(text) catch _ { fail Failure.unwritable }
 }
 
@@ -97,12 +156,18 @@ fn main() -> u8 {
   claim io.print_error.calls.size == if result == 0 { 0 } else { 1 }
 
   run() catch e {
-    (message, exit_code) = match e {
-      Failure(failure) => ("error: {failure.word}", failure.exit_code)
-      BadLine(bad) => ("line {bad.line_number}: {bad.mistake.word}", u8(1))
+    (prefix, problem) = match e {
+      Failure(failure) => (Text(""), Problem.whole(failure))
+      BadLine(bad) => (Text(""), Problem.line(bad))
+      BadFile(bad) => ("{bad.name}: ", bad.problem)
     }
 
-    io.print_error(message)
+    (message, exit_code) = match problem {
+      :whole(failure) => ("error: {failure.word}", failure.exit_code)
+      :line(bad) => ("line {bad.line_number}: {bad.mistake.word}", u8(1))
+    }
+
+    io.print_error(prefix + message)
     return exit_code
   }
 

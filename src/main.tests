@@ -397,3 +397,265 @@ test "a damaged formula gives just what the models do" (position: u8, new_byte: 
 
   expect_run("1000", input, model_result(input, 10_000))
 }
+
+const country = """
+  [country]
+  flour 100 wheat
+  add 70 water
+  add 2 salt
+  use 28 levain
+  [levain]
+  flour 100 rye
+  add 100 water
+  use 50 starter
+  [starter]
+  flour 100 rye
+  add 100 water
+
+  """
+
+const rye = """
+  [rye loaf]
+  flour 100 rye
+  add 48 water
+  add 2 salt
+  use 100 levain
+  [levain]
+  flour 100 rye
+  add 100 water
+  use 50.0 starter
+  [starter]
+  flour 100 rye
+  add 100 water
+
+  """
+
+// Runs `day` on these orders, and on the files in this order.
+fn expect_day(orders_text: [u8], files: [(Str, [u8])], expected: CommandResult) {
+  names = files.map(((name, _)) => name).join(" ")
+  expect_run("day orders.txt {names}", "", expected, files: [("orders.txt", orders_text)] + files)
+}
+
+test "day: two doughs that share a levain" with scenarios {
+  orders_text = """
+    # Saturday
+    make 10 900 country
+    make 5 1000 rye loaf
+    make 4 250 country  # rolls
+    make 1 200 starter
+    loss 2 country
+    loss 5 levain
+
+    """
+  stdout = """
+    [country] 10200.0
+    flour 5100.0 wheat
+    add 3570.0 water
+    add 102.0 salt
+    use 1428.0 levain
+    = make 10 900.0
+    = make 4 250.0
+    = loss 200.0
+    [rye loaf] 5000.0
+    flour 2000.0 rye
+    add 960.0 water
+    add 40.0 salt
+    use 2000.0 levain
+    = make 5 1000.0
+    [levain] 3599.4
+    flour 1439.8 rye
+    add 1439.7 water
+    use 719.9 starter
+    = into 1428.0 country
+    = into 2000.0 rye loaf
+    = loss 171.4
+    [starter] 919.9
+    flour 460.0 rye
+    add 459.9 water
+    = make 1 200.0
+    = into 719.9 levain
+    = ingredients
+    flour 5100.0 wheat
+    flour 3899.8 rye
+    add 6429.6 water
+    add 142.0 salt
+    = total 15571.4
+
+    """
+  expect_day(orders_text, [("country.txt", country), ("rye.txt", rye)], CommandResult { stdout })
+}
+
+test "day: untidy orders for a soaker alone" with scenarios {
+  orders_text =
+    "\u{feff}loss 3 country\r\nloss\u{a0}1 soaker\r\n\r\nmake\t03  33.4 soaker\r\nloss 10 brine"
+  seeded = """
+    [seeded]
+    flour 100 spelt
+    use 25 soaker
+    [soaker]
+    add 100 flax
+    add 100 water
+    use 0.001 brine
+    [brine]
+    add 100 water
+    add 5 salt
+
+    """
+  stdout = """
+    [soaker] 101.3
+    add 50.7 flax
+    add 50.6 water
+    use 0.0 brine
+    = make 3 33.4
+    = loss 1.1
+    [brine] 0.0
+    add 0.0 water
+    add 0.0 salt
+    = into 0.0 soaker
+    = loss 0.0
+    = ingredients
+    add 50.7 flax
+    add 50.6 water
+    add 0.0 salt
+    = total 101.3
+
+    """
+  expect_day(orders_text, [("country.txt", country), ("seeded.txt", seeded)], CommandResult {
+    stdout,
+  })
+}
+
+test "day: a day that totals more than any mix may" with scenarios {
+  orders_text = "make 1000 800 pan\nloss 25 pan\nmake 100000 2 pizza\n"
+  pan = "[pan]\nadd 60 milk\nflour 100 wheat\n"
+  pizza = "[pizza]\nflour 20 durum\nflour 80 wheat\nadd 60 water\n"
+  stdout = """
+    [pan] 1000000.0
+    add 375000.0 milk
+    flour 625000.0 wheat
+    = make 1000 800.0
+    = loss 200000.0
+    [pizza] 200000.0
+    flour 25000.0 durum
+    flour 100000.0 wheat
+    add 75000.0 water
+    = make 100000 2.0
+    = ingredients
+    flour 725000.0 wheat
+    flour 25000.0 durum
+    add 375000.0 milk
+    add 75000.0 water
+    = total 1200000.0
+
+    """
+  expect_day(orders_text, [("pan.txt", pan), ("pizza.txt", pizza)], CommandResult { stdout })
+}
+
+test "day: a levain that its loss makes too heavy" with scenarios {
+  orders_text = """
+    make 600 1000 country
+    make 1000 1000 rye loaf
+    make 516 1000 levain
+    loss 0.001 levain
+
+    """
+  expect_day(
+    orders_text,
+    [("country.txt", country), ("rye.txt", rye)],
+    refused(1, "error: too-heavy"),
+  )
+}
+
+test "day: a starter that differs" with scenarios {
+  orders_text = "make 10 900 country\n"
+  drier = rye.trim_suffix("100 water\n") + "80 water\n"
+  expect_day(
+    orders_text,
+    [("country.txt", country), ("rye.txt", drier)],
+    refused(1, "rye.txt: line 10: differs"),
+  )
+}
+
+test "day: a conflict comes before a mistake in the orders" with scenarios {
+  orders_text = "make ten 900 country\n"
+  porridge = "[porridge loaf]\nflour 100 wheat\nadd 15 rye\n"
+  expect_day(
+    orders_text,
+    [("country.txt", country), ("porridge.txt", porridge)],
+    refused(1, "porridge.txt: line 3: conflict"),
+  )
+}
+
+test "day: an order for a section that no file has" with scenarios {
+  orders_text = "loss 2 country\n\nmake 6 350 baguette\nloss 3 country\n"
+  expect_day(orders_text, [("country.txt", country)], refused(1, "orders.txt: line 3: unknown"))
+}
+
+test "day: a missing formula comes before a mistake in the orders" with scenarios {
+  orders_text = "make 0 900 country\n"
+  expect_run(
+    "day orders.txt country.txt none.txt",
+    "",
+    refused(2, "none.txt: error: missing"),
+    files: [("orders.txt", orders_text), ("country.txt", country)],
+  )
+}
+
+test "day: usage is checked before any file is looked at" with scenarios {
+  arguments = each("day", "day none.txt", "day ''", "Day a b", "1 day a")
+  expect_run(arguments, loaf, refused(2, "error: usage"))
+}
+
+test "a formula's file may be named day" with scenarios {
+  expect_run("1 day", loaf, refused(1, "error: empty"), files: [("day", "")])
+}
+
+test "day: a failure in a file has its name, and its usual exit code" with scenarios {
+  files: List<(Str, [u8])> = [
+    ("orders", "make 1 1 dough"),
+    ("loaf", loaf),
+    ("folder/a", ""),
+    ("my pâte", "# nothing"),
+    ("latin", [0xe2]),
+    ("bad", "\nflour 100 wheat"),
+  ]
+  (name, exit_code, message) = each(
+    ("none", 2, "error: missing"),
+    ("", 2, "error: missing"),
+    ("-", 2, "error: missing"),
+    ("loaf/a", 2, "error: missing"),
+    ("folder", 2, "error: unreadable"),
+    ("./my pâte", 1, "error: empty"),
+    ("latin", 1, "error: encoding"),
+    ("bad", 1, "line 2: syntax"),
+  )
+  arguments = each("day '{name}' loaf", "day orders loaf '{name}'")
+  expect_run(arguments, loaf, refused(exit_code, "{name}: {message}"), files: files)
+}
+
+test "day: each formula is checked by itself, before any are compared" with scenarios {
+  lone = "[a]\nflour 100 rye\nuse 1 starter"
+  files: List<(Str, [u8])> = [
+    ("1", country),
+    ("2", "[levain]\nflour 100 water"),
+    ("3", lone),
+    ("4", "?"),
+  ]
+  expect_day("?", files, refused(1, "3: line 3: unknown"))
+  expect_run("day none 1 2", "", refused(1, "2: line 1: differs"), files: files)
+}
+
+test "day: too-small doesn't apply" with scenarios {
+  stdout = """
+    [dough] 0.1
+    flour 0.0 wheat
+    add 0.1 water
+    = make 1 0.1
+    = ingredients
+    flour 0.0 wheat
+    add 0.1 water
+    = total 0.1
+
+    """
+  expect_day("make 1 0.1 dough", [("a", "{loaf}add 200 water")], CommandResult { stdout })
+}
