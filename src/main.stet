@@ -5,6 +5,7 @@
 // bake that ORDERS asks for, from the formulas in the FILEs.
 import io
 import system { Setting }
+import unix { Stderr }
 import ./amounts { DoughWeight }
 import ./book { Book, FormulaFile }
 import ./day
@@ -34,7 +35,7 @@ claim before io.write_stdout(output) {
 
 // Nothing is printed by another route. `Log` covers every way to write to standard error.
 claim never uses Stdout except [io.write_stdout]
-claim never uses Log except [io.print_error]
+claim never uses Log except [print_error]
 
 data ScaleArguments { dough_weight: DoughWeight, file: Path? }
 data DayArguments { orders_file: Setting, formula_files: List<Setting> }
@@ -144,6 +145,15 @@ fn run() {
   io.write_stdout(text) catch _ { fail Failure.unwritable }
 }
 
+// A file's name is printed as it was given, even if it isn't UTF-8, so this can't be
+// `io.print_error`. Only its line breaks are escaped, since a failure has to be one line.
+fn print_error(message: Str) {
+  claim Stderr.write.calls.size == 1
+
+  line = message.replace("\n", `\n`).replace("\r", `\r`) + "\n"
+  _ = Stderr.write(system.raw_name_bytes(line))  // There's nowhere left to report a failure.
+}
+
 fn main() -> u8 {
   claim never panics
 
@@ -153,7 +163,7 @@ fn main() -> u8 {
   // It either prints the report once and exits with 0, or else prints one error.
   claim io.write_stdout.calls.size <= 1
   claim (result == 0) == io.write_stdout returned _
-  claim io.print_error.calls.size == if result == 0 { 0 } else { 1 }
+  claim print_error.calls.size == if result == 0 { 0 } else { 1 }
 
   run() catch e {
     (prefix, problem) = match e {
@@ -167,7 +177,7 @@ fn main() -> u8 {
       :line(bad) => ("line {bad.line_number}: {bad.mistake.word}", u8(1))
     }
 
-    io.print_error(prefix + message)
+    print_error(prefix + message)
     return exit_code
   }
 

@@ -633,6 +633,10 @@ test "day: a failure in a file has its name, and its usual exit code" with scena
   expect_run(arguments, loaf, refused(exit_code, "{name}: {message}"), files: files)
 }
 
+test "day: a line break in a file's name doesn't add a line to the failure" with scenarios {
+  expect_run("day orders 'a\nb\r\tc'", "", refused(2, "a\\nb\\r\tc: error: missing"))
+}
+
 test "day: each formula is checked by itself, before any are compared" with scenarios {
   lone = "[a]\nflour 100 rye\nuse 1 starter"
   files: List<(Str, [u8])> = [

@@ -9,7 +9,7 @@ expect_failure() {
   code=0
   "$PROGRAM" "$@" > out 2> err || code=$?
   [ "$code" = "$expected_code" ] || { echo "$*: exit code $code, not $expected_code"; exit 1; }
-  echo "$message" | diff - err
+  printf '%s\n' "$message" | diff - err
   diff /dev/null out
 }
 
@@ -50,11 +50,28 @@ expect_failure 1 'error: too-large' 800 /dev/zero
 yes | expect_failure 1 'error: too-large' 800
 echo '[dough]' | expect_failure 1 'line 1: empty' 800
 
+# A day's files may be anywhere, and look like options too.
+mkdir week
+echo 'make 2 400 dough' > week/orders
+"$PROGRAM" day week/orders --help "$PWD/loaf" - > out < /dev/null
+tail -n 1 out | grep -qx '= total 800.0'
+
+# A failure has the file's name byte for byte, even if it isn't UTF-8 or has a direction mark.
+for name in "$(printf 'p\342te')" "$(printf 'a\342\200\217b')" '{"a\b"}'; do
+  expect_failure 2 "$name: error: missing" day week/orders "$name"
+done
+
+expect_failure 2 'week: error: unreadable' day week loaf
+expect_failure 1 '/dev/zero: error: too-large' day /dev/zero loaf
+expect_failure 1 '/dev/zero: error: too-large' day week/orders loaf /dev/zero
+
 if [ -c /dev/full ]; then
-  code=0
-  "$PROGRAM" 800 loaf > /dev/full 2> err || code=$?
-  [ "$code" = 1 ]
-  echo 'error: unwritable' | diff - err
+  for command in 800 'day week/orders'; do
+    code=0
+    "$PROGRAM" $command loaf > /dev/full 2> err || code=$?
+    [ "$code" = 1 ]
+    echo 'error: unwritable' | diff - err
+  done
 fi
 
 # The reader leaves partway through a report that's too long for the pipe, and keeps what it got.
