@@ -1,6 +1,8 @@
 // These tests run the real main on a simulated machine.
 import server/scenarios { CommandResult, run_command }
+import ./bakery
 import ./model
+import ./model_day
 import ./model_reader
 import ./untidy
 
@@ -662,4 +664,58 @@ test "day: too-small doesn't apply" with scenarios {
 
     """
   expect_day("make 1 0.1 dough", [("a", "{loaf}add 200 water")], CommandResult { stdout })
+}
+
+// Runs `day` on files that a test has made.
+fn expect_model_day(orders_text: [u8], files: [(Text, Text)]) {
+  expected = CommandResult { stdout: model_day.sheet(orders_text, files) } catch refusal {
+    refused(1, refusal.message)
+  }
+
+  expect_day(orders_text, files.map(file => (file.0[..], file.1.bytes)), expected)
+}
+
+test "day: the whole sheet matches the model's, in any layout" (
+  bake: bakery.Day,
+  style: untidy.Style,
+) with scenarios {
+  expect_model_day(untidy.in_style(bake.order_lines().join("\n"), style), bake.files())
+}
+
+test "day: stray orders give just what the model does" (bake: bakery.Day, strays: [(u8, u8); 2])
+    with scenarios {
+  var lines = bake.order_lines()
+  for (choice, place) in strays {
+    stray = bakery.stray_orders[Int(choice) % bakery.stray_orders.size]
+    lines.insert(Int(place) % (lines.size + 1), stray)
+    expect_model_day(lines.join("\n"), bake.files())
+  }
+}
+
+test "day: files that may disagree give just what the model does" (
+  bake: bakery.Day,
+  other: List<model.Step>,
+  slip: untidy.Slip?,
+  place: u8,
+) with scenarios {
+  var files = bake.files()
+  at = Int(place) % files.size
+  text = if slip is some(one) {
+    untidy.with_slips(files[at].1, [one])
+  } else {
+    model.source(model.build(other.first_items(8)))
+  }
+
+  files.insert(at, ("other.txt", text))
+  expect_model_day(bake.order_lines().join("\n"), files)
+}
+
+// Changes one byte of valid orders, or cuts them short there.
+test "day: damaged orders give just what the model does" (position: u8, new_byte: u8?)
+    with scenarios {
+  var input = copy "loss 2.5 levain\r\nmake 10 90.5 rye loaf # é\n\nmake 1 2 starter".bytes
+  index = Int(position) % input.size
+  if new_byte is some(byte) { input[index] = byte } else { input.truncate(index) }
+
+  expect_model_day(input, [("country.txt", country), ("rye.txt", rye)])
 }

@@ -23,7 +23,7 @@ fn Share.percent(self) -> Int {
   }
 }
 
-fn Section.has(self, kind: Str, name: Str) -> Bool {
+pub fn Section.has(self, kind: Str, name: Str) -> Bool {
   @items.any(item => item.kind == kind and item.name == name)
 }
 
@@ -99,12 +99,12 @@ pub fn split(total: Int, shares: [Int]) -> List<Int> {
   parts
 }
 
-fn weight_of(sections: [Section], kind: Str, name: Str) -> Int {
+pub fn weight_of(sections: [Section], kind: Str, name: Str) -> Int {
   items = sections.flat_map(section => section.items)
   items.filter(item => item.kind == kind and item.name == name).sum(item => item.weight)
 }
 
-fn names_of(sections: [Section], kind: Str) -> List<Text> {
+pub fn names_of(sections: [Section], kind: Str) -> List<Text> {
   var names = List<Text>()
   for item in sections.flat_map(section => section.items) {
     if item.kind == kind and not names.has(item.name) { names.push(item.name) }

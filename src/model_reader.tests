@@ -7,12 +7,12 @@ pub data Refusal { message: Text }
 
 // A line that isn't blank. A header's kind is "header", and `section` is the number of the latest
 // header's line, or 0 if there's none.
-data Entry { number: Int, section: Int, kind: Text, percent: Int = 0, name: Text }
+pub data Entry { number: Int, section: Int, kind: Text, percent: Int = 0, name: Text }
 
-fn refusal(number: Int, word: Str) -> Refusal { Refusal { message: "line {number}: {word}" } }
+pub fn refusal(number: Int, word: Str) -> Refusal { Refusal { message: "line {number}: {word}" } }
 
 // A physical line. Its words leave out its comment.
-data Line { words: List<Text> = [], has_refused: Bool = false }
+pub data Line { words: List<Text> = [], has_refused: Bool = false }
 
 // Takes a character that's neither part of a line end nor the leading byte order mark.
 pub fn is_refused(char: Char) -> Bool {
@@ -24,7 +24,7 @@ pub fn is_refused(char: Char) -> Bool {
 pub const spaces: List<Char> = " \t\u{a0}\u{202f}\u{205f}\u{3000}".char_list()
   + "\u{2000}\u{2001}\u{2002}\u{2003}\u{2004}\u{2005}\u{2006}\u{2007}\u{2008}\u{2009}\u{200a}".char_list()
 
-fn read_lines(text: Str) -> List<Line> {
+pub fn read_lines(text: Str) -> List<Line> {
   var lines: List<Line> = [Line {}], is_in_word = false, is_in_comment = false
   chars = text.char_list()
   for i, char in chars {
@@ -72,7 +72,7 @@ pub fn read_number(text: Str, max_decimals: Int) -> Int? {
   value * Int(10).pow(max_decimals - decimals)
 }
 
-fn is_name(name: Str) -> Bool {
+pub fn is_name(name: Str) -> Bool {
   chars = name.char_list()
   chars.size > 0
     and chars[0] != ' '
@@ -128,7 +128,7 @@ fn first_pass(text: Str) -> List<Entry> {
   entries
 }
 
-fn items_of(entries: [Entry], header: Entry) -> List<Entry> {
+pub fn items_of(entries: [Entry], header: Entry) -> List<Entry> {
   entries.filter(entry => entry.section == header.number and entry.kind != "header")
 }
 
@@ -152,12 +152,16 @@ fn second_pass(entries: [Entry]) {
 }
 
 // Takes an input that isn't too large.
-pub fn read(input: [u8]) -> List<model.Section> {
+pub fn read_entries(input: [u8]) -> List<Entry> {
   text = input.utf8() else fail Refusal { message: "error: encoding" }
   entries = first_pass(text)
   second_pass(entries)
   if entries.is_empty() { fail Refusal { message: "error: empty" } }
+  entries
+}
 
+pub fn read(input: [u8]) -> List<model.Section> {
+  entries = read_entries(input)
   entries.filter(entry => entry.kind == "header").map(header => model.Section {
     name: header.name,
     items: items_of(entries, header)
