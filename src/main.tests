@@ -1,4 +1,5 @@
 // These tests run the real main on a simulated machine.
+import random
 import server/scenarios { CommandResult, run_command }
 import ./bakery
 import ./model
@@ -718,4 +719,64 @@ test "day: damaged orders give just what the model does" (position: u8, new_byte
   if new_byte is some(byte) { input[index] = byte } else { input.truncate(index) }
 
   expect_model_day(input, [("country.txt", country), ("rye.txt", rye)])
+}
+
+fn run_day(order_lines: [Text], files: [(Text, Text)]) -> CommandResult {
+  scenarios.write_file("orders.txt", order_lines.join("\n"))
+  for (name, text) in files { scenarios.write_file(name, text) }
+  run_command("day orders.txt {files.map(((name, _)) => name).join(" ")}")
+}
+
+test "P5: as printed, each mix goes just where it says, and the total is the pieces and losses" (
+  bake: bakery.Day,
+) with scenarios {
+  scenarios.run(main, autostart: false, () => {
+    outcome = run_day(bake.order_lines(), bake.files())
+    if outcome == refused(1, "error: too-heavy") { return }
+
+    (mixes_text, some(rows_text)) =
+      outcome.stdout.cut_text("= ingredients\n") else panic("it was accepted")
+    var total = 0
+    for mix_text in mixes_text.split('[').list()[1..] {
+      lines = mix_text.lines().map(line => line.words().list())
+      var items = 0, passed_on = 0, taken_out = 0
+      for words in lines[1..] {
+        match words {
+          ["=", "make", count, grams] => taken_out += tenths_in(count) * tenths_in(grams)
+          ["=", "loss", grams] => taken_out += tenths_in(grams)
+          ["=", "into", grams, _] => passed_on += tenths_in(grams)
+          else => items += tenths_in(words[1])
+        }
+      }
+
+      expect items == tenths_in(lines[0][1]) and items == passed_on + taken_out
+      total += taken_out
+    }
+
+    rows = rows_text.lines().map(line => line.words().list())
+    expect rows[..rows.size - 1].sum(row => tenths_in(row[1])) == total
+    expect tenths_in(rows[rows.size - 1][2]) == total
+  })
+}
+
+// Each printed line under its heading, in an order that doesn't depend on the sheet's.
+fn sorted_lines(outcome: CommandResult) -> List<Text> {
+  var lines: List<Text> = [outcome.stderr], heading = ""
+  for line in outcome.stdout.lines() {
+    if line.starts_with("[") or line == "= ingredients" { heading = line }
+    lines.push("{heading}: {line}")
+  }
+
+  lines.sorted()
+}
+
+test "P6: reordering the files or the orders never changes a weight" (bake: bakery.Day, seed: u64)
+    with scenarios {
+  scenarios.run(main, autostart: false, () => {
+    var order_lines = bake.order_lines(), files = bake.files(), rng = random.new(seed)
+    expected = sorted_lines(run_day(order_lines, files))
+    rng.shuffle(edit order_lines)
+    rng.shuffle(edit files)
+    expect sorted_lines(run_day(order_lines, files)) == expected
+  })
 }
