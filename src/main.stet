@@ -14,7 +14,7 @@ import ./formula
 import ./mixes
 import ./orders { Orders }
 import ./overall
-import ./report
+import ./report { Sheet }
 
 const max_input_bytes = 1_048_576
 
@@ -28,13 +28,12 @@ claim before make_sheet(given) {
   any read_arguments() returned command { command is :day(asked) and identical(given, asked) }
 }
 
-claim before io.write_stdout(output) {
-  (any make_report(_) returned text { output == text.bytes })
-    or any make_sheet(_) returned text { output == text.bytes }
-}
+claim before print_report(text) { make_report returned text }
+claim before print_sheet(sheet) { make_sheet returned sheet }
 
 // Nothing is printed by another route. `Log` covers every way to write to standard error.
 claim never uses Stdout except [io.write_stdout]
+claim never uses io.write_stdout except [print_report, print_sheet]
 claim never uses Log except [print_error]
 
 data ScaleArguments { dough_weight: DoughWeight, file: Path? }
@@ -117,13 +116,30 @@ fn in_file<T>(name: Str, read: fn() -> T fails Failure | BadLine) -> T {
   }
 }
 
-fn make_sheet(arguments: DayArguments) -> Text {
+fn make_sheet(arguments: DayArguments) -> Sheet {
   files = arguments.formula_files.map(name => in_file(name, () => read_formula_file(name)))
   recipes = book.gather(files)
   orders_file = arguments.orders_file
   ordered = in_file(orders_file, () => orders.read(read_input(path_of(orders_file)), recipes))
   batches = day.plan(recipes, ordered)
-  report.render_sheet(ordered.makes, batches, day.add_up(batches))
+  totals = day.add_up(batches)
+  Sheet { makes: ordered.makes, batches, totals }
+}
+
+fn print_report(text: Text) {
+  claim before io.write_stdout(output) { output == text.bytes }
+  claim io.write_stdout.calls.size == 1
+  claim if io.write_stdout returned _ { succeeds } else { fails Failure.unwritable }
+
+  io.write_stdout(text) catch _ { fail Failure.unwritable }
+}
+
+fn print_sheet(sheet: Sheet) {
+  // No piece is skipped over, and none is lost without a failure.
+  claim before io.write_stdout(_) { io.write_stdout never failed }
+  claim if io.write_stdout never failed { succeeds } else { fails Failure.unwritable }
+
+  report.render_sheet(sheet, piece => io.write_stdout(piece)) catch _ { fail Failure.unwritable }
 }
 
 fn run() {
@@ -134,15 +150,14 @@ fn run() {
     read_arguments failed failure
       or make_report failed Failure(failure)
       or make_sheet failed Failure(failure)
-      or (failure == :unwritable and io.write_stdout failed _)
+      or print_report failed failure
+      or print_sheet failed failure
   }
 
-  text = match read_arguments() {
-    :scale(arguments) => make_report(arguments)
-    :day(arguments) => make_sheet(arguments)
+  match read_arguments() {
+    :scale(arguments) => print_report(make_report(arguments))
+    :day(arguments) => print_sheet(make_sheet(arguments))
   }
-
-  io.write_stdout(text) catch _ { fail Failure.unwritable }
 }
 
 // A file's name is printed as it was given, even if it isn't UTF-8, so this can't be
@@ -160,9 +175,9 @@ fn main() -> u8 {
   // It refuses nothing of its own accord.
   claim run.calls.size == 1 and (result == 0) == run returned _
 
-  // It either prints the report once and exits with 0, or else prints one error.
-  claim io.write_stdout.calls.size <= 1
-  claim (result == 0) == io.write_stdout returned _
+  // It either prints one report or sheet and exits with 0, or else prints one error.
+  claim print_report.calls.size + print_sheet.calls.size <= 1
+  claim (result == 0) == (print_report returned _ or print_sheet returned _)
   claim print_error.calls.size == if result == 0 { 0 } else { 1 }
 
   run() catch e {

@@ -1,4 +1,5 @@
 // Lays out what's printed.
+import ./amounts { Grams }
 import ./day { Batch, Totals }
 import ./mixes { Mix, Portion }
 import ./orders { Make }
@@ -29,35 +30,53 @@ pub fn render(mixes: [Mix], overall: Overall) -> Text {
   text
 }
 
-// Gives the lines that say which pieces and mixes each mix goes into, by its name.
-fn destinations(makes: [Make], batches: [Batch]) -> Map<Text, Text> {
-  var lines = Map<Text, Text>()
-  for make in makes {
-    lines.get_or_insert(make.name, "").add("= make {make.count} {make.piece_weight}\n")
-  }
+pub data Sheet { makes: List<Make>, batches: List<Batch>, totals: Totals }
 
+// How much of a mix goes into the mix of this name.
+data Use { weight: Grams, name: Str }
+
+// Groups the uses by the name of the mix that's used.
+fn uses_by_name(batches: [Batch]) -> Map<Text, List<Use>> {
+  var uses = Map<Text, List<Use>>()
   for batch in batches {
     for portion in batch.mix.portions {
       if portion.kind == :use {
-        lines.get_or_insert(portion.name, "").add("= into {portion.weight} {batch.mix.name}\n")
+        uses.get_or_insert(portion.name, [])
+          .push(Use { weight: portion.weight, name: batch.mix.name })
       }
     }
   }
 
-  lines
+  uses
 }
 
-pub fn render_sheet(makes: [Make], batches: [Batch], totals: Totals) -> Text {
-  lines = destinations(makes, batches)
+const piece_bytes = 65_536
+
+// Passes the sheet on in pieces. It repeats a mix's name for each mix that it uses, so it can be
+// thousands of times the size of the files.
+pub fn render_sheet<E>(sheet: Sheet, write: fn(Str) fails E) {
+  makes = sheet.makes.group_by(make => make.name)
+  uses = uses_by_name(sheet.batches)
   var text = ""
-  for batch in batches {
+  for batch in sheet.batches {
     add_mix(edit text, batch.mix)
-    if lines.get(batch.mix.name) is some(own_lines) { text.add(own_lines) }
+    if makes.get(batch.mix.name) is some(own_makes) {
+      for make in own_makes { text.add("= make {make.count} {make.piece_weight}\n") }
+    }
+
+    if uses.get(batch.mix.name) is some(own_uses) {
+      for use in own_uses { text.add("= into {use.weight} {use.name}\n") }
+    }
+
     if batch.loss is some(loss) { text.add("= loss {loss}\n") }
+    if text.size >= piece_bytes {
+      write(text)
+      text.clear()
+    }
   }
 
   text.add("= ingredients\n")
-  add_portions(edit text, totals.rows)
-  text.add("= total {totals.weight}\n")
-  text
+  add_portions(edit text, sheet.totals.rows)
+  text.add("= total {sheet.totals.weight}\n")
+  write(text)
 }

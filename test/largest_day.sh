@@ -43,6 +43,7 @@ awk 'BEGIN {
 plan orders deep deep deep
 expect_line 'add 5001.0 water'
 expect_line '= total 5002.0'
+[ "$(wc -l < out)" -eq 200008 ]  # No piece of the sheet is lost or repeated.
 
 # 25,000 sections that are each ordered, and all use one starter.
 awk 'BEGIN {
@@ -68,6 +69,25 @@ awk 'BEGIN {
 plan orders loaf*
 expect_line '[levain] 500000.0'
 expect_line '= total 5000000000.0'
+
+# The longest sheet for its files' size repeats a long name for each of 20,000 uses, in 10 GB. It
+# comes a piece at a time, and the reader leaves after the first 100 MB.
+awk 'BEGIN {
+  printf "["
+  for (i = 0; i < 500000; i++) printf "n"
+  print "]\nflour 100 wheat"
+  for (i = 1; i <= 20000; i++) printf "use 1 %x\n", i
+  for (i = 1; i <= 20000; i++) printf "[%x]\nadd 1 a\n", i
+}' | save long
+head -n 1 long | sed 's/^./make 1 1 /; s/.$//' | save orders
+{
+  code=0
+  timeout 10 "$PROGRAM" day orders long 2> err || code=$?
+  echo "$code" > code
+} | head -c 100000000 | wc -c > size
+[ "$(cat size)" -eq 100000000 ]
+echo 1 | diff - code
+echo 'error: unwritable' | diff - err
 
 # As many orders as fit, and then as many of the heaviest, whose loss wouldn't fit in 64 bits.
 printf '[a]\nflour 100 wheat\n' > small
