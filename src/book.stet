@@ -1,28 +1,40 @@
 // Gathers the sections of several formula files, so that a mix that they share is made once (R7).
+part book_rules, proofs/book
+
 import ./failures { BadFile, BadLine }
-import ./formula { Formula, Item, Section }
+import ./formula {
+  Formula, Item, Section, any_lists, has_distinct_names, has_no_conflict, has_section, is_unknown,
+  lists,
+}
 import ./syntax { Kind }
 
 pub data FormulaFile { name: Text, formula: Formula }
 
-// Has one section for each name, in the order of their last appearances.
+// The sections are in the order of their last appearances.
 pub type Book { pub readonly sections: List<Section> }
+  claim has_distinct_names(@sections) and is_complete(@sections)
 
-// The files that have been checked so far.
+// The sections that have been checked so far.
 type Shelf {
   sections: List<Section> = [],
   places: Map<Text, Int> = Map(),
   items: Set<(Kind, Text)> = Set(),
 }
+  // The map and the set only save searching the sections.
+  claim every section in @sections { @places.has(section.name) }
+  claim every name, place in @places {
+    @sections.get(place) is some(section) and section.name == name
+  }
+  claim every kind: Kind, name: Text {
+    @items.has((kind, name)) == any_lists(@sections, kind, name)
+  }
 
-fn Shelf.add(edit self, section: Section) {
-  for item in section.items { @items.add((item.kind, item.name)) }
-  @places[section.name] = @sections.size
-  @sections.push(section)
-}
+  claim all_agree(@sections)
 
 // Leaves out the line numbers, which differ from file to file.
 fn has_same_items(one: Section, other: Section) -> Bool {
+  claim result == is_alike(one, other)
+
   if one.items.size != other.items.size { return false }
   for index, item in one.items {
     twin = other.items[index]
@@ -35,6 +47,8 @@ fn has_same_items(one: Section, other: Section) -> Bool {
 }
 
 fn Shelf.conflicts_with(self, item: Item) -> Bool {
+  claim result == conflicts(@sections, item)
+
   match item.kind {
     :flour => @items.has((:add, item.name))
     :add => @items.has((:flour, item.name))
@@ -42,20 +56,64 @@ fn Shelf.conflicts_with(self, item: Item) -> Bool {
   }
 }
 
-// Finds the first line of a later file's section that disagrees with these files.
+// Finds the first line of a later section that disagrees with these.
 fn Shelf.first_clash(self, section: Section) -> BadLine? {
+  claim if result is some(bad) {
+    is_first_clash(@sections, section, bad)
+  } else {
+    not differs(@sections, section)
+      and every item in section.items { not conflicts(@sections, item) }
+  }
+
   if @places.get(section.name) is some(place) and not has_same_items(@sections[place], section) {
     return BadLine { line_number: section.line_number, mistake: :differs }
   }
 
+  prove not differs(@sections, section)
   item = try section.items.first_where(item => @conflicts_with(item))
   BadLine { line_number: item.line_number, mistake: :conflict }
 }
 
+fn Shelf.add(edit self, section: Section) {
+  proved require all_agree(@sections + [section])
+  claim @sections == old @sections + [section]
+
+  for at, item in section.items {
+    invariant every kind: Kind, name: Text {
+      @items.has((kind, name))
+        == (any_lists(@sections, kind, name)
+          or any seen in section.items[..at] { seen.kind == kind and seen.name == name })
+    }
+
+    @items.add((item.kind, item.name))
+  }
+
+  @places[section.name] = @sections.size
+  @sections.push(section)
+}
+
+fn Shelf.add_formula(edit self, formula: Formula) {
+  claim if succeeds { @sections == old @sections + formula.sections }
+  claim if fails bad { is_first_in_file(old @sections, formula.sections, bad) }
+
+  for at, section in formula.sections {
+    invariant @sections == old @sections + formula.sections[..at]
+
+    if @first_clash(section) is some(bad) { fail bad }
+    proof still_agree(@sections, section)
+    @add(section)
+  }
+}
+
 // What a section uses is further down in that same file, so it's still further down afterward.
 fn keep_last_appearances(sections: [Section]) -> List<Section> {
+  claim result == last_appearances(sections)
+
   var kept = List<Section>(), names = Set<Text>()
-  for section in reverse sections {
+  for at, section in reverse sections {
+    invariant kept.reversed() == last_appearances(sections[at..])
+    invariant every name: Text { names.has(name) == has_section(sections[at..], name) }
+
     if not names.has(section.name) {
       names.add(section.name)
       kept.push(section)
@@ -66,18 +124,40 @@ fn keep_last_appearances(sections: [Section]) -> List<Section> {
   kept
 }
 
-// Fails at the first line that disagrees with an earlier file.
 pub fn gather(files: [FormulaFile]) -> Book {
-  var shelf = Shelf {}
-  for file in files {
-    for section in file.formula.sections {
-      if shelf.first_clash(section) is some(bad) {
-        fail BadFile { name: file.name, problem: :line(bad) }
-      }
-    }
+  claim never panics
 
-    for section in file.formula.sections { shelf.add(section) }
+  // Files are only refused for their first line that disagrees with an earlier one.
+  claim if fails bad {
+    bad.problem is :line(line) and any index, file in files {
+      bad.name == file.name
+        and is_first_in_file(sections_of(files[..index]), file.formula.sections, line)
+    }
   }
 
+  claim if succeeds { all_agree(sections_of(files)) }
+  claim if succeeds { result.sections == last_appearances(sections_of(files)) }
+
+  // No file's mix is lost, or made to another file's recipe.
+  claim if succeeds {
+    every section in sections_of(files) {
+      any kept in result.sections { kept.name == section.name and is_alike(kept, section) }
+    }
+  }
+
+  var shelf = Shelf {}
+  for index, file in files {
+    invariant shelf.sections == sections_of(files[..index]) and is_complete(shelf.sections)
+
+    proof joined_is_complete(shelf.sections, file.formula.sections)
+    shelf.add_formula(file.formula) catch bad {
+      fail BadFile { name: file.name, problem: :line(bad) }
+    }
+  }
+
+  proof keeps_each_name_once(shelf.sections)
+  proof stays_complete(shelf.sections)
+  proof keeps_each_recipe(shelf.sections)
+  prove shelf.sections == sections_of(files)
   Book { sections: keep_last_appearances(shelf.sections) }
 }

@@ -1,0 +1,66 @@
+part of book
+
+proof fn still_agree(earlier: [Section], section: Section) {
+  require all_agree(earlier), not differs(earlier, section)
+  require every item in section.items { not conflicts(earlier, item) }
+  require every name: Text {
+    not (lists(section, :flour, name) and lists(section, :add, name))
+  }
+
+  claim all_agree(earlier + [section])
+}
+
+proof fn joined_is_complete(first: [Section], second: [Section]) {
+  require is_complete(first), is_complete(second)
+  claim is_complete(first + second)
+}
+
+proof fn keeps_each_name_once(sections: [Section]) {
+  spec kept = last_appearances(sections)
+  claim has_distinct_names(kept)
+  claim every section in kept { sections.has(section) }
+  claim every name: Text { has_section(kept, name) == has_section(sections, name) }
+
+  if sections.size > 0 { keeps_each_name_once(sections[1..]) }
+}
+
+proof fn complete_in_front(first: Section, rest: [Section]) {
+  require is_complete(rest), first.items.size > 0
+  require every item in first.items { item.kind != :use or has_section(rest, item.name) }
+  claim is_complete([first] + rest)
+
+  spec all = [first] + rest
+  prove every i in 0..rest.size { all[i + 1] == rest[i] }
+  prove every item in first.items { not is_unknown(all, 0, item) }
+  prove every index in 1..all.size {
+    every item in all[index].items { not is_unknown(all, index, item) }
+  }
+}
+
+proof fn stays_complete(sections: [Section]) {
+  require is_complete(sections)
+  claim is_complete(last_appearances(sections))
+
+  if sections.size > 0 {
+    rest = sections[1..]
+    stays_complete(rest)
+    keeps_each_name_once(rest)
+    prove every item in sections[0].items { item.kind != :use or has_section(rest, item.name) }
+    complete_in_front(sections[0], last_appearances(rest))
+  }
+}
+
+proof fn keeps_each_recipe(sections: [Section]) {
+  require all_agree(sections)
+  claim every section in sections {
+    any kept in last_appearances(sections) { kept.name == section.name and is_alike(kept, section) }
+  }
+
+  keeps_each_name_once(sections)
+  prove every section in sections { has_section(last_appearances(sections), section.name) }
+  prove every section in sections {
+    every kept in last_appearances(sections) {
+      kept.name != section.name or is_alike(kept, section)
+    }
+  }
+}
