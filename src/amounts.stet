@@ -1,5 +1,8 @@
 // The numbers that a baker writes, and their limits.
 
+// For each file.
+pub const max_input_bytes = 1_048_576
+
 pub type Grams = Decimal(1)
 pub const max_dough_weight: Grams = 1_000_000
 pub type DoughWeight = Grams where 0.1 <= it <= max_dough_weight

@@ -6,7 +6,7 @@
 import io
 import system { Setting }
 import unix { Stderr }
-import ./amounts { DoughWeight }
+import ./amounts { DoughWeight, max_input_bytes }
 import ./book { Book, FormulaFile }
 import ./day
 import ./failures { BadFile, BadLine, Failure, Problem }
@@ -15,8 +15,6 @@ import ./mixes
 import ./orders { Orders }
 import ./overall
 import ./report { Sheet }
-
-const max_input_bytes = 1_048_576
 
 // Each step is given what the one before it returned. So all that's printed is the report or the
 // sheet that was asked for, and a mistake gives no weights.
@@ -61,6 +59,8 @@ fn read_arguments() -> Command {
 }
 
 fn read_input(file: Path?) -> List<u8> {
+  claim if succeeds { result.size <= max_input_bytes }
+
   io.reader_or_stdin(file).read_all(max_input_bytes) catch e {
     match e.reason {
       :missing | :not_folder => fail Failure.missing
