@@ -102,8 +102,30 @@ fn make_report(arguments: ScaleArguments) -> Text {
   report.render(scaled, overall.summarize(scaled))
 }
 
+fn read_file(name: Setting) -> List<u8> { read_input(path_of(name)) }
+
 fn read_formula_file(name: Setting) -> FormulaFile {
-  FormulaFile { name: copy Str(name), formula: formula.read(read_input(path_of(name))) }
+  claim before read_file(given) { given == name }
+  claim before formula.read(source) {
+    any read_file(_) returned input { source == input }
+  }
+
+  claim if succeeds { result.name == name and formula.read returned result.formula }
+
+  FormulaFile { name: copy Str(name), formula: formula.read(read_file(name)) }
+}
+
+fn read_orders_file(name: Setting, recipes: Book) -> Orders {
+  claim before read_file(given) { given == name }
+  claim before orders.read(source, given) {
+    given == recipes and any read_file(_) returned input { source == input }
+  }
+
+  claim if succeeds {
+    any orders.read(_, _) returned ordered { identical(result, ordered) }
+  }
+
+  orders.read(read_file(name), recipes)
 }
 
 // Puts a file's name on whatever goes wrong while it's read.
@@ -116,11 +138,51 @@ fn in_file<T>(name: Str, read: fn() -> T fails Failure | BadLine) -> T {
   }
 }
 
+fn read_formula_files(names: [Setting]) -> List<FormulaFile> {
+  claim if succeeds {
+    result.size == names.size
+      and every i, file in result { read_formula_file(names[i]) returned file }
+  }
+
+  var files = List<FormulaFile>()
+  for at, name in names {
+    invariant files.size == at
+      and every i, file in files { read_formula_file(names[i]) returned file }
+
+    files.push(in_file(name, () => read_formula_file(name)))
+  }
+
+  files
+}
+
 fn make_sheet(arguments: DayArguments) -> Sheet {
-  files = arguments.formula_files.map(name => in_file(name, () => read_formula_file(name)))
-  recipes = book.gather(files)
-  orders_file = arguments.orders_file
-  ordered = in_file(orders_file, () => orders.read(read_input(path_of(orders_file)), recipes))
+  // Here too, each step is given what the one before it returned.
+  claim before book.gather(files) { read_formula_files(arguments.formula_files) returned files }
+  claim before read_orders_file(name, recipes) {
+    name == arguments.orders_file and book.gather returned recipes
+  }
+
+  claim before day.plan(recipes, given) {
+    book.gather returned recipes
+      and any read_orders_file(_, _) returned ordered { identical(given, ordered) }
+  }
+
+  claim if succeeds {
+    day.plan returned result.batches
+      and day.add_up(result.batches) returned result.totals
+      and any read_orders_file(_, _) returned ordered { result.makes == ordered.makes }
+  }
+
+  // It only fails if one of its steps does.
+  claim if fails {
+    read_formula_file failed _
+      or book.gather failed _
+      or read_orders_file failed _
+      or day.plan failed _
+  }
+
+  recipes = book.gather(read_formula_files(arguments.formula_files))
+  ordered = in_file(arguments.orders_file, () => read_orders_file(arguments.orders_file, recipes))
   batches = day.plan(recipes, ordered)
   totals = day.add_up(batches)
   Sheet { makes: ordered.makes, batches, totals }
