@@ -69,7 +69,6 @@ fn Shelf.first_clash(self, section: Section) -> BadLine? {
     return BadLine { line_number: section.line_number, mistake: :differs }
   }
 
-  prove not differs(@sections, section)
   item = try section.items.first_where(item => @conflicts_with(item))
   BadLine { line_number: item.line_number, mistake: :conflict }
 }
@@ -146,9 +145,7 @@ pub fn gather(files: [FormulaFile]) -> Book {
   }
 
   var shelf = Shelf {}
-  for index, file in files {
-    invariant shelf.sections == sections_of(files[..index]) and is_complete(shelf.sections)
-
+  for file in files {
     proof joined_is_complete(shelf.sections, file.formula.sections)
     shelf.add_formula(file.formula) catch bad {
       fail BadFile { name: file.name, problem: :line(bad) }

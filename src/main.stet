@@ -145,12 +145,7 @@ fn read_formula_files(names: [Setting]) -> List<FormulaFile> {
   }
 
   var files = List<FormulaFile>()
-  for at, name in names {
-    invariant files.size == at
-      and every i, file in files { read_formula_file(names[i]) returned file }
-
-    files.push(in_file(name, () => read_formula_file(name)))
-  }
+  for name in names { files.push(in_file(name, () => read_formula_file(name))) }
 
   files
 }

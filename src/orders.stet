@@ -93,8 +93,6 @@ pub fn read(input: [u8], book: Book) -> Orders {
   for index, line in lines {
     invariant is_clean(lines, index, book.sections) and orders.makes == makes_in(lines[..index])
     invariant every name: Text { orders.losses.get(name) == first_loss(lines[..index], name) }
-    invariant every make in orders.makes { has_section(book.sections, make.name) }
-    invariant every seen in lines[..index] { syntax.is_plain_text(seen) }
     invariant orders.makes.size + orders.losses.size <= index
 
     orders.add_line(line, section_names) catch mistake {

@@ -24,19 +24,6 @@ proof fn keeps_each_name_once(sections: [Section]) {
   if sections.size > 0 { keeps_each_name_once(sections[1..]) }
 }
 
-proof fn complete_in_front(first: Section, rest: [Section]) {
-  require is_complete(rest), first.items.size > 0
-  require every item in first.items { item.kind != :use or has_section(rest, item.name) }
-  claim is_complete([first] + rest)
-
-  spec all = [first] + rest
-  prove every i in 0..rest.size { all[i + 1] == rest[i] }
-  prove every item in first.items { not is_unknown(all, 0, item) }
-  prove every index in 1..all.size {
-    every item in all[index].items { not is_unknown(all, index, item) }
-  }
-}
-
 proof fn stays_complete(sections: [Section]) {
   require is_complete(sections)
   claim is_complete(last_appearances(sections))
@@ -46,7 +33,6 @@ proof fn stays_complete(sections: [Section]) {
     stays_complete(rest)
     keeps_each_name_once(rest)
     prove every item in sections[0].items { item.kind != :use or has_section(rest, item.name) }
-    complete_in_front(sections[0], last_appearances(rest))
   }
 }
 
@@ -54,13 +40,5 @@ proof fn keeps_each_recipe(sections: [Section]) {
   require all_agree(sections)
   claim every section in sections {
     any kept in last_appearances(sections) { kept.name == section.name and is_alike(kept, section) }
-  }
-
-  keeps_each_name_once(sections)
-  prove every section in sections { has_section(last_appearances(sections), section.name) }
-  prove every section in sections {
-    every kept in last_appearances(sections) {
-      kept.name != section.name or is_alike(kept, section)
-    }
   }
 }

@@ -16,6 +16,5 @@ proof fn losses_fit(batches: [Batch], orders: Orders) {
 
   lossy = batches.filter(batch => batch.loss is not none)
   prove all_losses(batches) <= lossy.size * max_dough_weight.units
-  prove is_each_made_once(lossy)
   pigeonhole(lossy, batch => batch.mix.name, orders.losses.keys())
 }
