@@ -1,7 +1,8 @@
 # bakers
 
 Scales a bread formula with nested preferments to a dough weight. It prints what to weigh for each
-mix, and then the overall formula, with all of the flour counted once as 100%.
+mix, and then the overall formula, with all of the flour counted once as 100%. It can also
+plan a day's bake from several formulas.
 
 `stet build -o tmp/bakers` builds it. `bakers GRAMS [FILE]` reads FILE, or else standard input.
 
@@ -32,6 +33,34 @@ A failure is one line on standard error, such as `line 3: syntax`. The exit code
 arguments or input that can't be read, and otherwise 1. [SPEC.md](SPEC.md) has the format and the
 failures, and [NOTES.md](NOTES.md) has the choices that it left open.
 
+## A day's bake
+`bakers day ORDERS FILE...` prints one sheet for all of the day's pieces. Sections of one name in
+several files are one mix, which is made once, so they have to agree.
+
+    $ cat orders.txt
+    make 2 1000 dough   # two pieces of 1000 g
+    make 1 100 levain   # kept back
+    loss 5 dough        # 5% sticks to the bowl
+    $ tmp/bakers day orders.txt loaf.txt
+    [dough] 2100.0
+    flour 1000.0 wheat
+    add 600.0 water
+    use 500.0 levain
+    = make 2 1000.0
+    = loss 100.0
+    [levain] 600.0
+    flour 300.0 rye
+    add 300.0 water
+    = make 1 100.0
+    = into 500.0 dough
+    = ingredients
+    flour 1000.0 wheat
+    flour 300.0 rye
+    add 900.0 water
+    = total 2200.0
+
+A failure in a file begins with that file's name, as in `orders.txt: line 3: unknown`.
+
 ## Pasted text
 A line is a `syntax` mistake if it holds a control character other than a tab, such as a CR with no
 LF after it, or a line or paragraph separator, a zero-width space or a stray byte order mark. That
@@ -43,10 +72,11 @@ ingredients.
 
 ## What's proved
 **Unseen characters**, given how the input is cut into lines:
-- A formula is never accepted if any of its lines holds a refused character, even in a comment.
+- A formula or an orders file is never accepted if any of its lines holds a refused character, even
+  in a comment.
 - A line is read the same whichever of the spec's spaces stands in place of a plain one.
 
-**Reading**, given how the input is cut into lines and what each line says by itself:
+**Reading a formula**, given how the input is cut into lines and what each line says by itself:
 - A formula with mistakes is refused for the first one in the spec's order, with that mistake's word
   and line. That line is in the file, and isn't one that's skipped as blank.
 - Any other formula is read as just the sections and items that its lines hold, in order. There has
@@ -61,7 +91,7 @@ ingredients.
 - The leftover units go to the largest remainders, earliest first on ties.
 - No part is negative, and a share of zero gets nothing.
 
-**The mixes:**
+**The mixes of one formula:**
 - Each section has one mix, with a weight for each of its items, under that item's kind and name.
   Those weights are the mix's weight split by the items' own percentages (R2), so they add up to it.
 - The first mix weighs GRAMS, and each other weighs exactly what the mixes use of it (R1). The
@@ -76,20 +106,38 @@ ingredients.
 - The flours' percentages split 100.0 by their own weights (R5). Each add's percentage is its own
   weight over that same total flour, rounded half up (R6).
 
-**The command**, given the weight and the bytes that it got from its arguments and input:
-- All that it writes to standard output is one report, made from the formula that it read and the
-  weight that was asked for. So a formula with a mistake gives no weights.
-- It only refuses a formula for the reasons above. Its only other failures come from reading the
+**A day's files:**
+- Formulas are only put together if sections of one name are alike, and no ingredient is both a
+  flour and an add. Otherwise they're refused for the first line that disagrees, with its word and
+  file. Each section is kept once, at its last appearance (R7).
+- Given how the orders are cut into lines and what each line says by itself, they're refused for
+  their first mistake, with its word and line. Any others are read as just the makes and losses that
+  their lines hold. There has to be at least one `make`.
+
+**A day's weights**, for a day that isn't refused as `too-heavy`:
+- Just the mixes that are ordered, or used by one that's made, are made, and each only once (R8).
+  Each is split by its own section's percentages.
+- Each weighs exactly its pieces, plus what the other mixes use of it, plus its loss (P5). The loss
+  is its percentage of that whole need, rounded up to a tenth (R9). No mix weighs over 1000000 g.
+- Each flour and each add has one row, with all of its weight. There are no other rows. The total is
+  their sum, and equals all of the pieces and losses (P5).
+
+**The command**, given the weight, the names and the bytes that it got from its arguments and input:
+- With GRAMS, all that it writes to standard output is one report, made from the formula that it
+  read and the weight that was asked for. So a formula with a mistake gives no weights.
+- It only refuses that formula for the reasons above. Its only other failures come from reading the
   arguments, reading the input or writing the report.
-- It exits with 0 just when that report was written. Otherwise it prints one error, and that's all
-  that it ever writes to standard error.
+- With `day`, it only starts to write once it has planned a sheet from the orders and all of the
+  formulas that were named. So a file with a mistake gives no weights.
+- It exits with 0 just when it got to the end of that report or sheet, and no write failed.
+  Otherwise it prints one error, and that's all that it ever writes to standard error.
 - No input makes it panic, as an overflow or a bad index would. That assumes that memory lasts, and
   that the system's own calls don't panic or hang.
 
 ## What's only tested
 Apart from those on unseen characters, the proofs start from lines that have been read. They stop at
-the numbers to be printed. The plain models in src/model.tests and src/model_reader.tests call none
-of the program's code.
+the numbers to be printed. The plain models in src/model.tests, src/model_reader.tests and
+src/model_day.tests call none of the program's code.
 - Cutting the input into lines, and reading one line: comments, spaces, names, numbers and their
   ranges. The claims use the program's own code for these, so they wouldn't notice a slip there.
   They're compared with the models on generated formulas with slips and untidy layouts, on every
@@ -103,6 +151,12 @@ of the program's code.
   Whole runs are compared with the models on generated formulas, and with the spec's examples.
 - That the weights total GRAMS and the flour percentages 100.0 as they're printed (P4), on generated
   formulas.
+- For a day: reading one line of the orders, the sheet's order and text, including its `= make` and
+  `= into` lines, and that no day within the limit is `too-heavy`. Also which file's failure comes
+  first, and the name and word that it's printed with. Whole runs are compared with the models on
+  generated days, with stray orders, damaged orders and files that disagree.
+- That a sheet adds up as it's printed (P5), and that reordering the files or the orders never
+  changes a weight (P6), on generated days.
 - By examples: the arguments, files that are missing or unreadable, the size limit, which bytes are
   valid UTF-8, and output that can't be written. Inputs of the largest size, 1 MiB, are run through
   the built program.
