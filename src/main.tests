@@ -711,6 +711,16 @@ test "day: files that may disagree give just what the model does" (
   expect_model_day(bake.order_lines().join("\n"), files)
 }
 
+test "day: a file with other kinds for the same names gives just what the model does" (
+  bake: bakery.Day,
+  place: u8,
+) with scenarios {
+  items = each("flour 100 water", "flour 100 oat\nadd 1 s1", "flour 100 s2\nadd 1 wheat")
+  var files = bake.files()
+  files.insert(Int(place) % (files.size + 1), ("other.txt", "[other]\n{items}"))
+  expect_model_day(bake.order_lines().join("\n"), files)
+}
+
 // Changes one byte of valid orders, or cuts them short there.
 test "day: damaged orders give just what the model does" (position: u8, new_byte: u8?)
     with scenarios {
