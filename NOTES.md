@@ -1,9 +1,10 @@
 # Notes
 
 ## Open questions about the spec
-- Should a file's name that holds a line break be printed as given? The spec says so, but rule 6
-  says that a failure is one line. For now, an LF in a name is printed as `\n` and a CR as `\r`.
-  Every other byte is as given.
+- Which batches get an item's spare tenths, when it doesn't divide evenly? The ticket for batches
+  didn't say. For now they go to the earliest, as rule 2 has it (R10). So the first batch can
+  outweigh the last by 0.1 g for each item, as in 60000.1 and 59999.9 g. Taking turns would keep the
+  batches within 0.1 g of each other, but wouldn't be earliest first.
 
 ## Rules that must always hold
 1. What I weigh for a mix adds up to that mix's weight, to the tenth of a gram.
@@ -25,6 +26,9 @@
     loss. So the ingredients total all the pieces and losses.
 11. Reordering the files or the orders never changes a weight.
 12. A mix that several files share is made once, and only if they agree on what goes into it.
+13. Each batch takes an equal share of every item, to a tenth of a gram. A mix's batches add up to
+    that mix, item by item, and what I weigh for a batch adds up to that batch's weight.
+14. A `batches` line only adds its batches to the sheet. Every other line stays as it was.
 
 ## Other rules that a user would notice
 - There are no options. `--help` alone is a `usage` error, and `-` is a file's name.
@@ -32,4 +36,4 @@
 - A number may have any count of leading zeros. A well-formed number in a file that's too large is
   `range` however long it is, but one with too many decimals is `syntax`, even if they're zeros.
 - `day` never reads standard input, and the same FILE may be given twice.
-- A `loss` for a mix that isn't made is still checked, so it can be `range` or `duplicate`.
+- A batch is printed even if it weighs 0.0 g, as when a mix has more batches than tenths of a gram.
