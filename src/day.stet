@@ -10,7 +10,7 @@ import ./mixes { Mix, Portion, is_mix_of, matches, weight_of, weight_without_use
 import ./orders { Make, Orders }
 
 // A mix that's made. Its weight includes the loss, which is none if it has no `loss` line.
-pub data Batch { mix: Mix, loss: Grams? }
+pub data MadeMix { mix: Mix, loss: Grams? }
 
 // A row for each ingredient, with the flours first, and the sum of those rows.
 pub data Totals { rows: List<Portion>, weight: Grams }
@@ -24,32 +24,32 @@ pub spec fn pieces_of(makes: [Make], name: Text) -> Int {
   makes.sum(make => if make.name == name { make.count * make.piece_weight.units } else { 0 })
 }
 
-pub spec fn loss_of(batch: Batch) -> Int { (batch.loss else 0).units }
-pub spec fn all_losses(batches: [Batch]) -> Int { batches.sum(batch => loss_of(batch)) }
+pub spec fn loss_of(made: MadeMix) -> Int { (made.loss else 0).units }
+pub spec fn all_losses(made_mixes: [MadeMix]) -> Int { made_mixes.sum(made => loss_of(made)) }
 
-pub spec fn portions_of(batches: [Batch]) -> [Portion] {
-  batches.flat_map(batch => batch.mix.portions)
+pub spec fn portions_of(made_mixes: [MadeMix]) -> [Portion] {
+  made_mixes.flat_map(made => made.mix.portions)
 }
 
-// R8: a `make` names the mix, or one of the batches uses it.
-pub spec fn is_called_for(makes: [Make], batches: [Batch], name: Text) -> Bool {
+// R8: a `make` names the mix, or one of the mixes uses it.
+pub spec fn is_called_for(makes: [Make], made_mixes: [MadeMix], name: Text) -> Bool {
   (any make in makes { make.name == name })
-    or any portion in portions_of(batches) { matches(portion, :use, name) }
+    or any portion in portions_of(made_mixes) { matches(portion, :use, name) }
 }
 
-pub spec fn is_made(batches: [Batch], name: Text) -> Bool {
-  any batch in batches { batch.mix.name == name }
+pub spec fn is_made(made_mixes: [MadeMix], name: Text) -> Bool {
+  any made in made_mixes { made.mix.name == name }
 }
 
-pub spec fn is_each_made_once(batches: [Batch]) -> Bool {
-  every i in 0..batches.size {
-    every j in 0..i { batches[j].mix.name != batches[i].mix.name }
+pub spec fn is_each_made_once(made_mixes: [MadeMix]) -> Bool {
+  every i in 0..made_mixes.size {
+    every j in 0..i { made_mixes[j].mix.name != made_mixes[i].mix.name }
   }
 }
 
-// R9: its pieces, and all that the batches use of it.
-pub spec fn need_of(makes: [Make], batches: [Batch], name: Text) -> Int {
-  pieces_of(makes, name) + weight_of(portions_of(batches), :use, name)
+// R9: its pieces, and all that the mixes use of it.
+pub spec fn need_of(makes: [Make], made_mixes: [MadeMix], name: Text) -> Int {
+  pieces_of(makes, name) + weight_of(portions_of(made_mixes), :use, name)
 }
 
 // R9: the loss is the least whole number of tenths that covers its percentage of the need.
@@ -58,10 +58,10 @@ pub spec fn is_loss_on(loss: Grams?, need: Int, percent: ItemPercent?) -> Bool {
   loss is some(weight) and 0 <= weight.units * 100_000 - need * asked.units < 100_000
 }
 
-// R9: the batch weighs the need plus the loss on that need.
-pub spec fn meets_need(batch: Batch, need: Int, loss_percent: ItemPercent?) -> Bool {
+// R9: the mix weighs the need plus the loss on that need.
+pub spec fn meets_need(made: MadeMix, need: Int, loss_percent: ItemPercent?) -> Bool {
   opaque
-  batch.mix.weight.units == need + loss_of(batch) and is_loss_on(batch.loss, need, loss_percent)
+  made.mix.weight.units == need + loss_of(made) and is_loss_on(made.loss, need, loss_percent)
 }
 
 fn pieces_by_name(makes: [Make]) -> Map<Text, Grams> {
@@ -104,7 +104,7 @@ fn loss_on(need: Grams, percent: ItemPercent) -> Grams {
   Grams.units((need.units * percent.units).ceil_div(100_000))
 }
 
-fn weigh_batch(section: Section, need: Grams, loss_percent: ItemPercent?) -> Batch {
+fn weigh_with_loss(section: Section, need: Grams, loss_percent: ItemPercent?) -> MadeMix {
   proved require need >= 0, section.items.size > 0
   claim never panics
 
@@ -131,12 +131,12 @@ fn weigh_batch(section: Section, need: Grams, loss_percent: ItemPercent?) -> Bat
   weight = need + (loss else 0)
   if weight > max_dough_weight { fail Failure.too_heavy }
 
-  Batch { mix: mixes.weigh(section, weight), loss }
+  MadeMix { mix: mixes.weigh(section, weight), loss }
 }
 
-// Gives a batch for each mix that's made, in the book's order. A `use` only names a section further
-// down, so each section's need is complete by the time that it's reached.
-pub fn plan(book: Book, orders: Orders) -> List<Batch> {
+// Gives each mix that's made, in the book's order. A `use` only names a section further down, so
+// each section's need is complete by the time that it's reached.
+pub fn plan(book: Book, orders: Orders) -> List<MadeMix> {
   spec makes = orders.makes
   proved require every make in makes { has_section(book.sections, make.name) }
   claim never panics
@@ -148,16 +148,16 @@ pub fn plan(book: Book, orders: Orders) -> List<Batch> {
 
   claim if succeeds { is_each_made_once(result) }
   claim if succeeds {
-    every batch in result {
-      any section in book.sections { is_mix_of(batch.mix, section) }
+    every made in result {
+      any section in book.sections { is_mix_of(made.mix, section) }
     }
   }
 
   // R9 and P5: each weighs its pieces, what's used of it and its loss, and is within the limit.
   claim if succeeds {
-    every batch in result {
-      meets_need(batch, need_of(makes, result, batch.mix.name), orders.losses.get(batch.mix.name))
-        and batch.mix.weight <= max_dough_weight
+    every made in result {
+      meets_need(made, need_of(makes, result, made.mix.name), orders.losses.get(made.mix.name))
+        and made.mix.weight <= max_dough_weight
     }
   }
 
@@ -171,12 +171,12 @@ pub fn plan(book: Book, orders: Orders) -> List<Batch> {
   spec sections = book.sections
 
   // This only holds the mixes that are to be made, and haven't been weighed yet.
-  var needed = pieces_by_name(orders.makes), batches = List<Batch>()
+  var needed = pieces_by_name(orders.makes), made_mixes = List<MadeMix>()
   for index, section in book.sections {
     invariant every _, weight in needed { weight >= 0 }
-    invariant is_each_made_once(batches)
-    invariant every batch in batches {
-      any above in 0..index { is_mix_of(batch.mix, sections[above]) }
+    invariant is_each_made_once(made_mixes)
+    invariant every made in made_mixes {
+      any above in 0..index { is_mix_of(made.mix, sections[above]) }
     }
 
     invariant every name: Text {
@@ -186,54 +186,54 @@ pub fn plan(book: Book, orders: Orders) -> List<Batch> {
     }
 
     invariant every name: Text {
-      (needed.has(name) or is_made(batches, name)) == is_called_for(makes, batches, name)
+      (needed.has(name) or is_made(made_mixes, name)) == is_called_for(makes, made_mixes, name)
     }
 
     invariant every later in index..sections.size {
       (needed.get(sections[later].name) else 0).units
-        == need_of(makes, batches, sections[later].name)
+        == need_of(makes, made_mixes, sections[later].name)
     }
 
-    invariant every batch in batches {
-      meets_need(batch, need_of(makes, batches, batch.mix.name), orders.losses.get(batch.mix.name))
+    invariant every made in made_mixes {
+      meets_need(made, need_of(makes, made_mixes, made.mix.name), orders.losses.get(made.mix.name))
     }
 
-    invariant every batch in batches {
-      batch.mix.weight <= max_dough_weight and has_small_loss(batch, orders)
+    invariant every made in made_mixes {
+      made.mix.weight <= max_dough_weight and has_small_loss(made, orders)
     }
 
-    invariant weight_without_uses(portions_of(batches)) >= 0
+    invariant weight_without_uses(portions_of(made_mixes)) >= 0
     invariant needed.values().sum(weight => weight.units)
-        + weight_without_uses(portions_of(batches))
-      == all_pieces(makes) + all_losses(batches)
+        + weight_without_uses(portions_of(made_mixes))
+      == all_pieces(makes) + all_losses(made_mixes)
 
-    proof losses_fit(batches, orders)
+    proof losses_fit(made_mixes, orders)
     need = needed.swap_remove(section.name) else continue
-    batch = weigh_batch(section, need, orders.losses.get(section.name))
-    prove every portion in batch.mix.portions {
+    made = weigh_with_loss(section, need, orders.losses.get(section.name))
+    prove every portion in made.mix.portions {
       if portion.kind == :use {
         any later in index + 1..sections.size { sections[later].name == portion.name }
       }
     }
 
-    prove every i in 0..=index { weight_of(batch.mix.portions, :use, sections[i].name) == 0 }
-    prove portions_of(batches + [batch]) == portions_of(batches) + batch.mix.portions
+    prove every i in 0..=index { weight_of(made.mix.portions, :use, sections[i].name) == 0 }
+    prove portions_of(made_mixes + [made]) == portions_of(made_mixes) + made.mix.portions
     prove every name: Text {
-      need_of(makes, batches + [batch], name)
-        == need_of(makes, batches, name) + weight_of(batch.mix.portions, :use, name)
+      need_of(makes, made_mixes + [made], name)
+        == need_of(makes, made_mixes, name) + weight_of(made.mix.portions, :use, name)
     }
 
-    mixes.add_uses(edit needed, batch.mix)
-    batches.push(batch)
+    mixes.add_uses(edit needed, made.mix)
+    made_mixes.push(made)
   }
 
   prove needed.size == 0
-  proof losses_fit(batches, orders)
-  batches
+  proof losses_fit(made_mixes, orders)
+  made_mixes
 }
 
-pub fn add_up(batches: [Batch]) -> Totals {
-  spec weighed = portions_of(batches)
+pub fn add_up(made_mixes: [MadeMix]) -> Totals {
+  spec weighed = portions_of(made_mixes)
   proved require weight_without_uses(weighed) <= Int.max_value()
   claim never panics
 
@@ -259,7 +259,7 @@ pub fn add_up(batches: [Batch]) -> Totals {
     == result.rows.sum(row => row.weight.units)
     == weight_without_uses(weighed)
 
-  portions = batches.flat_map(batch => batch.mix.portions)
+  portions = made_mixes.flat_map(made => made.mix.portions)
   prove every portion in portions { portion.weight >= 0 }
   merged = ingredients.merge(portions)
   prove every entry in merged { entry.weight >= 0 }

@@ -13,15 +13,15 @@ const breads = """
   add 1 salt
   """
 
-fn batches_for(text: Str) -> List<Batch> {
+fn plan_for(text: Str) -> List<MadeMix> {
   recipes = book.gather([FormulaFile { name: "breads.txt", formula: formula.read(breads) }])
   plan(recipes, orders.read(text, recipes))
 }
 
 // Each mix's name and weight, followed by any loss.
 fn weights(text: Str) -> List<Text> {
-  batches_for(text).map(batch => {
-    "{batch.mix.name} {batch.mix.weight}{batch.loss.map(loss => " ({loss})") else ""}"
+  plan_for(text).map(made => {
+    "{made.mix.name} {made.mix.weight}{made.loss.map(loss => " ({loss})") else ""}"
   })
 }
 
@@ -55,11 +55,11 @@ test "a mix may weigh 1000000 g, with its loss and its uses, and no more" {
     "make 1 1000000 levain\nmake 1 1 country",
     "make 100000 1000000 country\nloss 10000 country",
   )
-  expect batches_for(text) fails Failure.too_heavy
+  expect plan_for(text) fails Failure.too_heavy
 }
 
 test "the ingredients are flours and then adds, and may total more than any mix" {
-  totals = add_up(batches_for("make 1 1000000 country\nmake 1 150001 levain"))
+  totals = add_up(plan_for("make 1 1000000 country\nmake 1 150001 levain"))
   expect totals.rows.map(row => "{row.weight} {row.name}")
     == ["500000.0 wheat", "199999.5 rye", "449999.5 water", "2.0 salt"]
   expect totals.weight == 1_150_001

@@ -163,8 +163,8 @@ fn make_sheet(arguments: DayArguments) -> Sheet {
   }
 
   claim if succeeds {
-    day.plan returned result.batches
-      and day.add_up(result.batches) returned result.totals
+    day.plan returned result.made_mixes
+      and day.add_up(result.made_mixes) returned result.totals
       and any read_orders_file(_, _) returned ordered { result.makes == ordered.makes }
   }
 
@@ -178,9 +178,9 @@ fn make_sheet(arguments: DayArguments) -> Sheet {
 
   recipes = book.gather(read_formula_files(arguments.formula_files))
   ordered = in_file(arguments.orders_file, () => read_orders_file(arguments.orders_file, recipes))
-  batches = day.plan(recipes, ordered)
-  totals = day.add_up(batches)
-  Sheet { makes: ordered.makes, batches, totals }
+  made_mixes = day.plan(recipes, ordered)
+  totals = day.add_up(made_mixes)
+  Sheet { makes: ordered.makes, made_mixes, totals }
 }
 
 fn print_report(text: Text) {

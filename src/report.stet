@@ -1,6 +1,6 @@
 // Lays out what's printed.
 import ./amounts { Grams }
-import ./day { Batch, Totals }
+import ./day { MadeMix, Totals }
 import ./mixes { Mix, Portion }
 import ./orders { Make }
 import ./overall { Overall }
@@ -30,19 +30,19 @@ pub fn render(mixes: [Mix], overall: Overall) -> Text {
   text
 }
 
-pub data Sheet { makes: List<Make>, batches: List<Batch>, totals: Totals }
+pub data Sheet { makes: List<Make>, made_mixes: List<MadeMix>, totals: Totals }
 
 // How much of a mix goes into the mix of this name.
 data Use { weight: Grams, name: Str }
 
 // Groups the uses by the name of the mix that's used.
-fn uses_by_name(batches: [Batch]) -> Map<Text, List<Use>> {
+fn uses_by_name(made_mixes: [MadeMix]) -> Map<Text, List<Use>> {
   var uses = Map<Text, List<Use>>()
-  for batch in batches {
-    for portion in batch.mix.portions {
+  for made in made_mixes {
+    for portion in made.mix.portions {
       if portion.kind == :use {
         uses.get_or_insert(portion.name, [])
-          .push(Use { weight: portion.weight, name: batch.mix.name })
+          .push(Use { weight: portion.weight, name: made.mix.name })
       }
     }
   }
@@ -56,19 +56,19 @@ const piece_bytes = 65_536
 // thousands of times the size of the files.
 pub fn render_sheet<E>(sheet: Sheet, write: fn(Str) fails E) {
   makes = sheet.makes.group_by(make => make.name)
-  uses = uses_by_name(sheet.batches)
+  uses = uses_by_name(sheet.made_mixes)
   var text = ""
-  for batch in sheet.batches {
-    add_mix(edit text, batch.mix)
-    if makes.get(batch.mix.name) is some(own_makes) {
+  for made in sheet.made_mixes {
+    add_mix(edit text, made.mix)
+    if makes.get(made.mix.name) is some(own_makes) {
       for make in own_makes { text.add("= make {make.count} {make.piece_weight}\n") }
     }
 
-    if uses.get(batch.mix.name) is some(own_uses) {
+    if uses.get(made.mix.name) is some(own_uses) {
       for use in own_uses { text.add("= into {use.weight} {use.name}\n") }
     }
 
-    if batch.loss is some(loss) { text.add("= loss {loss}\n") }
+    if made.loss is some(loss) { text.add("= loss {loss}\n") }
     if text.size >= piece_bytes {
       write(text)
       text.clear()

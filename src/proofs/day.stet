@@ -5,16 +5,16 @@ part of day
 const max_make = 100_000 * max_dough_weight.units
 const max_all_pieces = max_input_bytes * max_make
 
-spec fn has_small_loss(batch: Batch, orders: Orders) -> Bool {
-  0 <= loss_of(batch) <= max_dough_weight.units
-    and (batch.loss is none or orders.losses.has(batch.mix.name))
+spec fn has_small_loss(made: MadeMix, orders: Orders) -> Bool {
+  0 <= loss_of(made) <= max_dough_weight.units
+    and (made.loss is none or orders.losses.has(made.mix.name))
 }
 
-proof fn losses_fit(batches: [Batch], orders: Orders) {
-  require is_each_made_once(batches), every batch in batches { has_small_loss(batch, orders) }
-  claim all_losses(batches) <= max_input_bytes * max_dough_weight.units
+proof fn losses_fit(made_mixes: [MadeMix], orders: Orders) {
+  require is_each_made_once(made_mixes), every made in made_mixes { has_small_loss(made, orders) }
+  claim all_losses(made_mixes) <= max_input_bytes * max_dough_weight.units
 
-  lossy = batches.filter(batch => batch.loss is not none)
-  prove all_losses(batches) <= lossy.size * max_dough_weight.units
-  pigeonhole(lossy, batch => batch.mix.name, orders.losses.keys())
+  lossy = made_mixes.filter(made => made.loss is not none)
+  prove all_losses(made_mixes) <= lossy.size * max_dough_weight.units
+  pigeonhole(lossy, made => made.mix.name, orders.losses.keys())
 }
