@@ -14,6 +14,9 @@ pub type ItemPercent = Percent where 0.001 <= it <= 10_000
 // How many pieces one line of the orders asks for.
 pub type Count = Int where 1 <= it <= 100_000
 
+// How many batches a mix is made in.
+pub type BatchCount = Int where 1 <= it <= 100
+
 fn is_digits(text: Str) -> Bool {
   not text.is_empty() and text.bytes.all(byte => byte.is_digit())
 }

@@ -1,5 +1,5 @@
 // Scales a formula to a dough weight, which gives what to weigh for each mix.
-import ./amounts { DoughWeight, Grams }
+import ./amounts { BatchCount, DoughWeight, Grams }
 import ./formula { Formula, Section, any_lists }
 import ./shares
 import ./syntax { Kind }
@@ -61,6 +61,23 @@ pub fn weigh(section: Section, weight: Grams) -> Mix {
 
   prove portions.map(portion => portion.weight.units) == tenths
   Mix { name: section.name, weight, portions }
+}
+
+// What to weigh for one of a mix's batches, which are numbered from 1 (R10). Only one is worked out
+// at a time, since together they can be a hundred times the size of the mix.
+pub fn batch_of(mix: Mix, count: BatchCount, number: Int) -> Mix {
+  proved require 1 <= number <= count
+
+  portions = mix.portions.map(portion => Portion {
+    ..portion,
+    weight: Grams.units(shares.equal_part(portion.weight.units, count, number - 1)),
+  })
+
+  Mix {
+    name: mix.name,
+    weight: Grams.units(portions.sum(portion => portion.weight.units)),
+    portions,
+  }
 }
 
 // Adds what a mix uses of other sections to the weights that are needed of them.

@@ -114,3 +114,11 @@ pub fn split(total: Int, shares: [Int]) -> List<Int> {
 
   parts
 }
+
+// The part at `index` when a total is split into `count` equal shares. Their remainders all tie, so
+// the leftover units go to the earliest.
+pub fn equal_part(total: Int, count: Int, index: Int) -> Int {
+  proved require total >= 0, 0 <= index < count
+
+  total / count + Int(index < total % count)
+}

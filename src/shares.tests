@@ -30,3 +30,12 @@ test "split matches the model" (total: u16, drawn: List<u8>) {
   shares = drawn.map(share => Int(share))
   if shares.sum() > 0 { expect split(total, shares) == model.split(total, shares) }
 }
+
+test "equal parts match the model's split" {
+  for count in [1, 2, 3, 7, 100] {
+    for total in 0..=201 {
+      expect List.filled_by(count, index => equal_part(total, count, index))
+        == model.split(total, List.filled(count, 1))
+    }
+  }
+}
