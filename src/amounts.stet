@@ -52,3 +52,6 @@ pub fn is_count(text: Str) -> Bool { is_digits(text) }
 
 // Returns none if the text is malformed or out of range.
 pub fn read_count(text: Str) -> Count? { Count.of(try text.parse_digits(10)) }
+
+// Returns none if the text is malformed or out of range.
+pub fn read_batch_count(text: Str) -> BatchCount? { BatchCount.of(try text.parse_digits(10)) }

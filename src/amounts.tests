@@ -31,6 +31,12 @@ test "a count is a whole number from 1 to 100000" {
   expect not is_count("1.0")
 }
 
+test "a count of batches is a whole number from 1 to 100" {
+  expect read_batch_count("1") == 1
+  expect read_batch_count("100") == 100
+  expect read_batch_count(each("0", "101", "257", "18446744073709551617")) is none
+}
+
 test "a number is only ASCII digits, with digits on both sides of any point" {
   text = each("", ".", "1.", ".5", "+1", "-1", "1e2", "1.2.3", "1,5", "1_0", " 1", "1%", "٣")
   expect read_dough_weight(text) is none
@@ -43,6 +49,7 @@ test "leading zeros don't count, however many there are" {
   expect read_dough_weight(text) == 12.5
   expect read_percent(text) == 12.5
   expect read_count("0".repeat(5000) + "12") == 12
+  expect read_batch_count("0".repeat(5000) + "12") == 12
 }
 
 // Every text of up to `size` characters from `alphabet`.

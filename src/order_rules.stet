@@ -6,7 +6,7 @@ pub spec fn name_in(line: OrderLine?) -> Text {
   well_formed = line else return ""
   match well_formed {
     :blank => ""
-    :make(_, _, name) | :loss(_, name) => name
+    :make(_, _, name) | :loss(_, name) | :batches(_, name) => name
   }
 }
 
@@ -23,6 +23,12 @@ pub spec fn loss_in(line: OrderLine?, name: Text) -> ItemPercent? {
   if named == name and amounts.is_percent(digits) { amounts.read_percent(digits) } else { none }
 }
 
+// A line's count, if it's a `batches` for this name and is in range.
+pub spec fn batch_count_in(line: OrderLine?, name: Text) -> BatchCount? {
+  some(:batches(digits, named)) = line else return none
+  if named == name { amounts.read_batch_count(digits) } else { none }
+}
+
 pub spec fn makes_in(lines: [Str]) -> [Make] {
   last = lines.last() else return []
   above = makes_in(lines[..lines.size - 1])
@@ -34,13 +40,30 @@ pub spec fn first_loss(lines: [Str], name: Text) -> ItemPercent? {
   first_loss(lines[..lines.size - 1], name) else loss_in(syntax.read_order_line(last), name)
 }
 
-// What's wrong with a line, given whether its name is a section's and already has a loss.
-pub spec fn mistake_in_order(line: OrderLine?, is_known: Bool, has_loss: Bool) -> Mistake? {
+pub spec fn first_batch_count(lines: [Str], name: Text) -> BatchCount? {
+  last = try lines.last()
+  first_batch_count(lines[..lines.size - 1], name)
+    else batch_count_in(syntax.read_order_line(last), name)
+}
+
+// What's wrong with a line, given whether its name is a section's, and which lines it already has.
+pub spec fn mistake_in_order(
+  line: OrderLine?,
+  is_known: Bool,
+  has_loss: Bool,
+  has_batches: Bool,
+) -> Mistake? {
   well_formed = line else return :syntax
   if well_formed is :blank { return none }
-  if make_in(line) is none and loss_in(line, name_in(line)) is none { return :range }
+
+  name = name_in(line)
+  if make_in(line) is none and loss_in(line, name) is none and batch_count_in(line, name) is none {
+    return :range
+  }
+
   if not is_known { return :unknown }
-  if well_formed is :loss(_, _) and has_loss { :duplicate } else { none }
+  if well_formed is :loss(_, _) and has_loss { return :duplicate }
+  if well_formed is :batches(_, _) and has_batches { :duplicate } else { none }
 }
 
 // Lines count from 1.
@@ -50,6 +73,7 @@ pub spec fn mistake_at(lines: [Str], line_number: Int, sections: [Section]) -> M
     line,
     is_known: has_section(sections, name_in(line)),
     has_loss: first_loss(lines[..line_number - 1], name_in(line)) is not none,
+    has_batches: first_batch_count(lines[..line_number - 1], name_in(line)) is not none,
   )
 }
 

@@ -1,7 +1,7 @@
 // Reads an orders file, and reports the first mistake in it.
 part order_rules
 
-import ./amounts { Count, DoughWeight, ItemPercent, max_input_bytes }
+import ./amounts { BatchCount, Count, DoughWeight, ItemPercent, max_input_bytes }
 import ./book { Book }
 import ./failures { BadLine, Failure, Mistake }
 import ./formula { Section, has_section }
@@ -9,10 +9,11 @@ import ./syntax { OrderLine }
 
 pub data Make { count: Count, piece_weight: DoughWeight, name: Text }
 
-// The makes are in file order, and the losses go by their section's name.
+// The makes are in file order, and the others go by their section's name.
 pub type Orders {
   pub readonly makes: List<Make> = [],
   pub readonly losses: Map<Text, ItemPercent> = Map(),
+  pub readonly batch_counts: Map<Text, BatchCount> = Map(),
 }
   // They came from one file, which keeps a day's sums from overflowing.
   claim @makes.size + @losses.size <= max_input_bytes
@@ -23,6 +24,7 @@ fn Orders.add_line(edit self, text: Str, section_names: Set<Text>) {
     said,
     is_known: section_names.has(name_in(said)),
     has_loss: (old @losses).has(name_in(said)),
+    has_batches: (old @batch_counts).has(name_in(said)),
   )
   proved require @makes.size + @losses.size < max_input_bytes
   claim if fails found { mistake == found } else { mistake is none }
@@ -31,6 +33,12 @@ fn Orders.add_line(edit self, text: Str, section_names: Set<Text>) {
   claim if succeeds {
     every name: Text {
       @losses.get(name) == ((old @losses).get(name) else loss_in(said, name))
+    }
+  }
+
+  claim if succeeds {
+    every name: Text {
+      @batch_counts.get(name) == ((old @batch_counts).get(name) else batch_count_in(said, name))
     }
   }
 
@@ -48,6 +56,12 @@ fn Orders.add_line(edit self, text: Str, section_names: Set<Text>) {
       if not section_names.has(name) { fail Mistake.unknown }
       if @losses.has(name) { fail Mistake.duplicate }
       @losses[name] = percent
+    }
+    :batches(digits, name) => {
+      count = amounts.read_batch_count(digits) else fail Mistake.range
+      if not section_names.has(name) { fail Mistake.unknown }
+      if @batch_counts.has(name) { fail Mistake.duplicate }
+      @batch_counts[name] = count
     }
   }
 }
@@ -69,7 +83,10 @@ pub fn read(input: [u8], book: Book) -> Orders {
     } else {
       succeeds
         and result.makes == makes_in(lines)
-        and every name: Text { result.losses.get(name) == first_loss(lines, name) }
+        and (every name: Text { result.losses.get(name) == first_loss(lines, name) })
+        and every name: Text {
+          result.batch_counts.get(name) == first_batch_count(lines, name)
+        }
     }
   } else {
     fails Failure.encoding
@@ -93,6 +110,10 @@ pub fn read(input: [u8], book: Book) -> Orders {
   for index, line in lines {
     invariant is_clean(lines, index, book.sections) and orders.makes == makes_in(lines[..index])
     invariant every name: Text { orders.losses.get(name) == first_loss(lines[..index], name) }
+    invariant every name: Text {
+      orders.batch_counts.get(name) == first_batch_count(lines[..index], name)
+    }
+
     invariant orders.makes.size + orders.losses.size <= index
 
     orders.add_line(line, section_names) catch mistake {

@@ -11,6 +11,7 @@ pub type OrderLine =
   | blank
   | make(count: Text, grams: Text, name: Text)
   | loss(percent: Text, name: Text)
+  | batches(count: Text, name: Text)
 
 // These can't be seen, and could hide an item, overwrite a weight or make one name look like
 // another.
@@ -104,6 +105,11 @@ fn read_loss(text: Str) -> OrderLine? {
   if amounts.is_percent(percent) and is_name(name) { :loss(percent, name) } else { none }
 }
 
+fn read_batches(text: Str) -> OrderLine? {
+  (count, some(name)) = (try text.strip_prefix("batches ")).cut(' ') else return none
+  if amounts.is_count(count) and is_name(name) { :batches(count, name) } else { none }
+}
+
 // Does for a line of the orders what `read_line` does for one of a formula.
 pub fn read_order_line(line: Str) -> OrderLine? {
   claim if result is not none { is_plain_text(line) }
@@ -112,7 +118,7 @@ pub fn read_order_line(line: Str) -> OrderLine? {
 
   text = normalize(line)
   if text.is_empty() { return :blank }
-  read_make(text) else read_loss(text)
+  read_make(text) else read_loss(text) else read_batches(text)
 }
 
 spec fn looks_like_space(char: Char) -> Bool {

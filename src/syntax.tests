@@ -67,10 +67,11 @@ test "every character is refused, is a space or stays as it is" {
   }
 }
 
-test "a line of the orders is a make, a loss or blank" {
+test "a line of the orders is a make, a loss, a count of batches or blank" {
   expect read_order_line("make 10 900 country") == :make("10", "900", "country")
   expect read_order_line(" make\t03  33.4 rye\u{a0} loaf#rolls") == :make("03", "33.4", "rye loaf")
   expect read_order_line("loss\u{3000}2.125 7 grain # bowl") == :loss("2.125", "7 grain")
+  expect read_order_line("batches\t003\u{a0}7  grain # small") == :batches("003", "7 grain")
   expect read_order_line(each("", " \t", "# make 1 1 a")) == :blank
 }
 
@@ -91,6 +92,14 @@ test "malformed orders" {
     "loss 2% country",
     "loss 2.0000 country",
     "loss 2 a]b",
+    "batches",
+    "batches 2",
+    "batches country",
+    "batches 2.0 country",
+    "batches +2 country",
+    "batches 2 [country]",
+    "batches2 country",
+    "batch 2 country",
     "[country]",
     "use 2 country",
   )
@@ -99,6 +108,6 @@ test "malformed orders" {
 
 test "a refused character makes any order malformed" {
   refused = each("\u{0}", "\r", "\u{7f}", "\u{85}", "\u{2028}", "\u{200b}", "\u{feff}")
-  line = each("_", "#_", "make 1 1 a_b", "make 1 1 a # _", "loss_2 a", "loss 2 a_")
+  line = each("_", "#_", "make 1 1 a_b", "make 1 1 a # _", "loss_2 a", "loss 2 a_", "batches 2 a_")
   expect read_order_line(line.replace("_", refused)) is none
 }
