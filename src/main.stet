@@ -165,7 +165,9 @@ fn make_sheet(arguments: DayArguments) -> Sheet {
   claim if succeeds {
     day.plan returned result.made_mixes
       and day.add_up(result.made_mixes) returned result.totals
-      and any read_orders_file(_, _) returned ordered { result.makes == ordered.makes }
+      and any read_orders_file(_, _) returned ordered {
+        result.makes == ordered.makes and result.batch_counts == ordered.batch_counts
+      }
   }
 
   // It only fails if one of its steps does.
@@ -180,7 +182,7 @@ fn make_sheet(arguments: DayArguments) -> Sheet {
   ordered = in_file(arguments.orders_file, () => read_orders_file(arguments.orders_file, recipes))
   made_mixes = day.plan(recipes, ordered)
   totals = day.add_up(made_mixes)
-  Sheet { makes: ordered.makes, made_mixes, totals }
+  Sheet { makes: ordered.makes, batch_counts: ordered.batch_counts, made_mixes, totals }
 }
 
 fn print_report(text: Text) {

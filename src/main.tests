@@ -638,6 +638,9 @@ test "day: a failure in a file has its name, and its usual exit code" with scena
 
 test "day: a line break in a file's name doesn't add a line to the failure" with scenarios {
   expect_run("day orders 'a\nb\r\tc'", "", refused(2, "a\\nb\\r\tc: error: missing"))
+  expect_run("day orders.txt 'a\nb\r.txt'", "", refused(2, "a\\nb\\r.txt: error: missing"), files: [
+    ("orders.txt", "make 1 100 dough\n"),
+  ])
 }
 
 test "day: each formula is checked by itself, before any are compared" with scenarios {
@@ -665,6 +668,162 @@ test "day: too-small doesn't apply" with scenarios {
 
     """
   expect_day("make 1 0.1 dough", [("a", "{loaf}add 200 water")], CommandResult { stdout })
+}
+
+const levain_loaf = """
+  [dough]
+  flour 100 wheat
+  add 60 water
+  use 50 levain
+  [levain]
+  flour 100 rye
+  add 100 water
+
+  """
+
+test "batches: a dough in two" with scenarios {
+  orders_text = "make 60 1050 dough\nbatches 2 dough\n"
+  stdout = """
+    [dough] 63000.0
+    flour 30000.0 wheat
+    add 18000.0 water
+    use 15000.0 levain
+    = make 60 1050.0
+    = batch 1 31500.0
+    flour 15000.0 wheat
+    add 9000.0 water
+    use 7500.0 levain
+    = batch 2 31500.0
+    flour 15000.0 wheat
+    add 9000.0 water
+    use 7500.0 levain
+    [levain] 15000.0
+    flour 7500.0 rye
+    add 7500.0 water
+    = into 15000.0 dough
+    = ingredients
+    flour 30000.0 wheat
+    flour 7500.0 rye
+    add 25500.0 water
+    = total 63000.0
+
+    """
+  expect_day(orders_text, [("loaf.txt", levain_loaf)], CommandResult { stdout })
+}
+
+test "batches: they come after a mix's pieces, uses and loss" with scenarios {
+  orders_text = """
+    batches 003 dark rye  # the small mixer
+    batches 2 levain
+    make 2 1050 dough
+    make 6 1000 dark rye
+    loss 5 dark rye
+    make 1 70 levain
+    loss 10 levain
+
+    """
+  dark_rye = """
+    [dark rye]
+    flour 100 rye
+    add 78 water
+    add 2 salt
+    use 20 levain
+    [levain]
+    flour 100 rye
+    add 100 water
+
+    """
+  stdout = """
+    [dough] 2100.0
+    flour 1000.0 wheat
+    add 600.0 water
+    use 500.0 levain
+    = make 2 1050.0
+    [dark rye] 6300.0
+    flour 3150.0 rye
+    add 2457.0 water
+    add 63.0 salt
+    use 630.0 levain
+    = make 6 1000.0
+    = loss 300.0
+    = batch 1 2100.0
+    flour 1050.0 rye
+    add 819.0 water
+    add 21.0 salt
+    use 210.0 levain
+    = batch 2 2100.0
+    flour 1050.0 rye
+    add 819.0 water
+    add 21.0 salt
+    use 210.0 levain
+    = batch 3 2100.0
+    flour 1050.0 rye
+    add 819.0 water
+    add 21.0 salt
+    use 210.0 levain
+    [levain] 1320.0
+    flour 660.0 rye
+    add 660.0 water
+    = make 1 70.0
+    = into 500.0 dough
+    = into 630.0 dark rye
+    = loss 120.0
+    = batch 1 660.0
+    flour 330.0 rye
+    add 330.0 water
+    = batch 2 660.0
+    flour 330.0 rye
+    add 330.0 water
+    = ingredients
+    flour 1000.0 wheat
+    flour 3810.0 rye
+    add 3717.0 water
+    add 63.0 salt
+    = total 8590.0
+
+    """
+  expect_day(orders_text, [("loaf.txt", levain_loaf), ("rye.txt", dark_rye)], CommandResult {
+    stdout,
+  })
+}
+
+test "batches: one is printed, and a mix that isn't made has none" with scenarios {
+  orders_text = "make 1 200.1 levain\nbatches 1 levain\nbatches 100 dough\n"
+  stdout = """
+    [levain] 200.1
+    flour 100.1 rye
+    add 100.0 water
+    = make 1 200.1
+    = batch 1 200.1
+    flour 100.1 rye
+    add 100.0 water
+    = ingredients
+    flour 100.1 rye
+    add 100.0 water
+    = total 200.1
+
+    """
+  expect_day(orders_text, [("loaf.txt", levain_loaf)], CommandResult { stdout })
+}
+
+test "batches: range comes before an unknown name" with scenarios {
+  orders_text = "make 2 1050 dough\nbatches 101 brioche\n"
+  expect_day(orders_text, [("loaf.txt", levain_loaf)], refused(1, "orders.txt: line 2: range"))
+}
+
+test "batches: an ingredient is unknown" with scenarios {
+  orders_text = "batches 2 wheat\nbatches 2.0 dough\n"
+  expect_day(orders_text, [("loaf.txt", levain_loaf)], refused(1, "orders.txt: line 1: unknown"))
+}
+
+test "batches: a second line is a duplicate, even if the mix isn't made" with scenarios {
+  orders_text = "make 1 200 levain\nbatches 2 dough\nloss 1 dough\nbatches 2 dough\n"
+  expect_day(orders_text, [("loaf.txt", levain_loaf)], refused(1, "orders.txt: line 4: duplicate"))
+}
+
+test "batches: too-heavy goes by the whole mix" with scenarios {
+  orders_text = "make 1000 1050 dough\nbatches 20 dough\n"
+  expect_day(orders_text, [("loaf.txt", levain_loaf)], refused(1, "error: too-heavy"))
 }
 
 // Runs `day` on files that a test has made.

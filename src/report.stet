@@ -1,5 +1,5 @@
 // Lays out what's printed.
-import ./amounts { Grams }
+import ./amounts { BatchCount, Grams }
 import ./day { MadeMix, Totals }
 import ./mixes { Mix, Portion }
 import ./orders { Make }
@@ -30,7 +30,12 @@ pub fn render(mixes: [Mix], overall: Overall) -> Text {
   text
 }
 
-pub data Sheet { makes: List<Make>, made_mixes: List<MadeMix>, totals: Totals }
+pub data Sheet {
+  makes: List<Make>,
+  batch_counts: Map<Text, BatchCount>,
+  made_mixes: List<MadeMix>,
+  totals: Totals,
+}
 
 // How much of a mix goes into the mix of this name.
 data Use { weight: Grams, name: Str }
@@ -52,8 +57,15 @@ fn uses_by_name(made_mixes: [MadeMix]) -> Map<Text, List<Use>> {
 
 const piece_bytes = 65_536
 
-// Passes the sheet on in pieces. It repeats a mix's name for each mix that it uses, so it can be
-// thousands of times the size of the files.
+fn write_if_full<E>(edit text: Text, write: fn(Str) fails E) {
+  if text.size >= piece_bytes {
+    write(text)
+    text.clear()
+  }
+}
+
+// Passes the sheet on in pieces. It repeats a mix's name for each mix that it uses, and its items
+// for each batch, so it can be thousands of times the size of the files.
 pub fn render_sheet<E>(sheet: Sheet, write: fn(Str) fails E) {
   makes = sheet.makes.group_by(make => make.name)
   uses = uses_by_name(sheet.made_mixes)
@@ -69,9 +81,14 @@ pub fn render_sheet<E>(sheet: Sheet, write: fn(Str) fails E) {
     }
 
     if made.loss is some(loss) { text.add("= loss {loss}\n") }
-    if text.size >= piece_bytes {
-      write(text)
-      text.clear()
+    write_if_full(edit text, write)
+
+    count = sheet.batch_counts.get(made.mix.name) else continue
+    for number in 1..=count {
+      batch = mixes.batch_of(made.mix, count, number)
+      text.add("= batch {number} {batch.weight}\n")
+      add_portions(edit text, batch.portions)
+      write_if_full(edit text, write)
     }
   }
 
