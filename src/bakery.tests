@@ -10,7 +10,8 @@ type Pieces = Int where 1 <= it <= 40
 type Tenths = Int where 1 <= it <= 10_000
 type Thousandths = Int where 1 <= it <= 200_000
 data Make { count: Pieces, tenths: Tenths, choice: u8 }
-type Order = make(Make) | loss(Thousandths, choice: u8)
+type Batches = Int where 1 <= it <= 100
+type Order = make(Make) | loss(Thousandths, choice: u8) | batches(Batches, choice: u8)
 
 // The model's time grows quickly with the depth of the sections.
 type Steps = List<model.Step> where it.size <= 30
@@ -51,7 +52,7 @@ pub fn Day.files(self) -> List<(Text, Text)> {
 // The orders have no mistakes, but they may be too heavy.
 pub fn Day.order_lines(self) -> List<Text> {
   count = model.build(@steps).size
-  var lines = List<Text>(), lossy = Set<Int>()
+  var lines = List<Text>(), lossy = Set<Int>(), divided = Set<Int>()
   for order in @orders + [Order.make(@first_make)] {
     match order {
       :make(make) => {
@@ -62,6 +63,11 @@ pub fn Day.order_lines(self) -> List<Text> {
         percent = "{thousandths / 1000}.{(thousandths % 1000).zero_pad(3)}"
         if not lossy.has(place) { lines.push("loss {percent} s{place}") }
         lossy.add(place)
+      }
+      :batches(batches, choice) => {
+        place = Int(choice) % count
+        if not divided.has(place) { lines.push("batches {batches} s{place}") }
+        divided.add(place)
       }
     }
   }
@@ -86,5 +92,12 @@ pub const stray_orders: List<Text> = [
   "make 0 1.00 s0",
   "make 1 s0",
   "loss 1 [s0]",
+  "batches 100 s0",
+  "batches 001 s1",
+  "batches 2 s9",
+  "batches 2 water",
+  "batches 0 s0",
+  "batches 101 s9",
+  "batches 2.0 s0",
   "# \u{200b}",
 ]

@@ -806,6 +806,32 @@ test "batches: one is printed, and a mix that isn't made has none" with scenario
   expect_day(orders_text, [("loaf.txt", levain_loaf)], CommandResult { stdout })
 }
 
+test "batches: spare tenths go to the earliest, and none is lost" with scenarios {
+  stdout = """
+    [levain] 200.3
+    flour 100.2 rye
+    add 100.1 water
+    = make 1 200.3
+    = batch 1 66.8
+    flour 33.4 rye
+    add 33.4 water
+    = batch 2 66.8
+    flour 33.4 rye
+    add 33.4 water
+    = batch 3 66.7
+    flour 33.4 rye
+    add 33.3 water
+    = ingredients
+    flour 100.2 rye
+    add 100.1 water
+    = total 200.3
+
+    """
+  expect_day("make 1 200.3 levain\nbatches 3 levain", [("loaf.txt", levain_loaf)], CommandResult {
+    stdout,
+  })
+}
+
 test "batches: range comes before an unknown name" with scenarios {
   orders_text = "make 2 1050 dough\nbatches 101 brioche\n"
   expect_day(orders_text, [("loaf.txt", levain_loaf)], refused(1, "orders.txt: line 2: range"))
@@ -883,7 +909,8 @@ test "day: a file with other kinds for the same names gives just what the model 
 // Changes one byte of valid orders, or cuts them short there.
 test "day: damaged orders give just what the model does" (position: u8, new_byte: u8?)
     with scenarios {
-  var input = copy "loss 2.5 levain\r\nmake 10 90.5 rye loaf # é\n\nmake 1 2 starter".bytes
+  var input =
+    copy "loss 2.5 levain\r\nmake 10 90.5 rye loaf # é\n\nmake 1 2 starter\nbatches 10 levain".bytes
   index = Int(position) % input.size
   if new_byte is some(byte) { input[index] = byte } else { input.truncate(index) }
 
@@ -907,7 +934,8 @@ test "P5: as printed, each mix goes just where it says, and the total is the pie
       outcome.stdout.cut_text("= ingredients\n") else panic("it was accepted")
     var total = 0
     for mix_text in mixes_text.split('[').list()[1..] {
-      lines = mix_text.lines().map(line => line.words().list())
+      (whole_text, _) = mix_text.cut_text("= batch ")
+      lines = whole_text.lines().map(line => line.words().list())
       var items = 0, passed_on = 0, taken_out = 0
       for words in lines[1..] {
         match words {
@@ -930,10 +958,15 @@ test "P5: as printed, each mix goes just where it says, and the total is the pie
 
 // Each printed line under its heading, in an order that doesn't depend on the sheet's.
 fn sorted_lines(outcome: CommandResult) -> List<Text> {
-  var lines: List<Text> = [outcome.stderr], heading = ""
+  var lines: List<Text> = [outcome.stderr], heading = "", batch = ""
   for line in outcome.stdout.lines() {
-    if line.starts_with("[") or line == "= ingredients" { heading = line }
-    lines.push("{heading}: {line}")
+    if line.starts_with("[") or line == "= ingredients" {
+      heading = line
+      batch = ""
+    }
+
+    if line.starts_with("= batch ") { batch = line }
+    lines.push("{heading} {batch}: {line}")
   }
 
   lines.sorted()
@@ -947,5 +980,56 @@ test "P6: reordering the files or the orders never changes a weight" (bake: bake
     rng.shuffle(edit order_lines)
     rng.shuffle(edit files)
     expect sorted_lines(run_day(order_lines, files)) == expected
+  })
+}
+
+// A batch's lines run up to the next mix, or to the ingredients.
+fn without_batches(stdout: Str) -> Text {
+  var text = "", is_in_batch = false
+  for line in stdout.lines() {
+    if line.starts_with("[") or line == "= ingredients" { is_in_batch = false }
+    if line.starts_with("= batch ") { is_in_batch = true }
+    if not is_in_batch { text.add("{line}\n") }
+  }
+
+  text
+}
+
+test "P7: a batches line only adds its batches to the sheet" (bake: bakery.Day) with scenarios {
+  scenarios.run(main, autostart: false, () => {
+    order_lines = bake.order_lines()
+    divided = run_day(order_lines, bake.files())
+    whole = run_day(order_lines.filter(line => not line.starts_with("batches ")), bake.files())
+    expect CommandResult { ..divided, stdout: without_batches(divided.stdout) } == whole
+  })
+}
+
+// The weights of the items that come after a heading.
+fn item_tenths(text: Str) -> List<Int> {
+  text.lines()[1..]
+    .filter(line => not line.starts_with("="))
+    .map(line => tenths_in(line.words().list()[1]))
+}
+
+test "batches: as printed, each adds up, and together they share out every item evenly" (
+  bake: bakery.Day,
+) with scenarios {
+  scenarios.run(main, autostart: false, () => {
+    outcome = run_day(bake.order_lines(), bake.files())
+    if outcome == refused(1, "error: too-heavy") { return }
+
+    (mixes_text, some(_)) = outcome.stdout.cut_text("= ingredients\n") else panic("it was accepted")
+    for mix_text in mixes_text.split('[').list()[1..] {
+      (whole_text, some(batches_text)) = mix_text.cut_text("= batch ") else continue
+      batch_texts = batches_text.split_text("= batch ").map(text => Text(text))
+      batches = batch_texts.map(text => item_tenths(text))
+      for i, text in batch_texts { expect batches[i].sum() == tenths_in(text.words().list()[1]) }
+
+      for i, whole in item_tenths(whole_text) {
+        parts = batches.map(batch => batch[i])
+        expect parts.sum() == whole
+        expect parts.all(part => (part * parts.size - whole).abs() < parts.size)
+      }
+    }
   })
 }

@@ -3,8 +3,9 @@
 import ./model { Section, one_decimal }
 import ./model_reader { Entry, Refusal, refusal }
 
-// A loss has no count. The amount is a piece's tenths of a gram, or a loss's thousandths.
-data Order { word: Text, count: Int = 0, amount: Int, name: Text }
+// A loss has no count, and batches have no amount. The amount is a piece's tenths of a gram, or a
+// loss's thousandths.
+data Order { word: Text, count: Int = 0, amount: Int = 0, name: Text }
 
 fn in_file(name: Str, refused: Refusal) -> Refusal {
   Refusal { message: "{name}: {refused.message}" }
@@ -54,6 +55,11 @@ fn read_order(words: [Text]) -> Order? {
     return Order { word: "make", count, amount, name: words[3..].join(" ") }
   }
 
+  if words.size >= 3 and words[0] == "batches" {
+    count = try model_reader.read_number(words[1], max_decimals: 0)
+    return Order { word: "batches", count, name: words[2..].join(" ") }
+  }
+
   if words.size < 3 or words[0] != "loss" { return none }
   amount = try model_reader.read_number(words[1], max_decimals: 3)
   Order { word: "loss", amount, name: words[2..].join(" ") }
@@ -70,9 +76,13 @@ fn read_orders(input: [u8], sections: [Section]) -> List<Order> {
     order = read_order(line.words) else fail refusal(number, "syntax")
     if not model_reader.is_name(order.name) { fail refusal(number, "syntax") }
     if order.word == "make" and not (1 <= order.count <= 100_000) { fail refusal(number, "range") }
-    if not (1 <= order.amount <= 10_000_000) { fail refusal(number, "range") }
+    if order.word == "batches" and not (1 <= order.count <= 100) { fail refusal(number, "range") }
+    if order.word != "batches" and not (1 <= order.amount <= 10_000_000) {
+      fail refusal(number, "range")
+    }
+
     if not sections.any(section => section.name == order.name) { fail refusal(number, "unknown") }
-    if order.word == "loss" and not lines_for(orders, "loss", order.name).is_empty() {
+    if order.word != "make" and not lines_for(orders, order.word, order.name).is_empty() {
       fail refusal(number, "duplicate")
     }
 
@@ -113,6 +123,19 @@ fn make(section: Section, sections: [Section], orders: [Order]) -> Made? {
   Made { section: Section { name: section.name, items }, weight, loss }
 }
 
+fn batches_text(section: Section, count: Int) -> Text {
+  parts = section.items.map(item => model.split(item.weight, List.filled(count, 1)))
+  var text = ""
+  for batch in 0..count {
+    text.add("= batch {batch + 1} {one_decimal(parts.sum(of_item => of_item[batch]))}\n")
+    for i, item in section.items {
+      text.add("{item.kind} {one_decimal(parts[i][batch])} {item.name}\n")
+    }
+  }
+
+  text
+}
+
 // Takes files that exist and aren't too large, each with its name. The orders are in orders.txt.
 pub fn sheet(orders_input: [u8], files: [(Text, Text)]) -> Text {
   sections = read_files(files)
@@ -138,6 +161,10 @@ pub fn sheet(orders_input: [u8], files: [(Text, Text)]) -> Text {
 
     if not lines_for(orders, "loss", name).is_empty() {
       text.add("= loss {one_decimal(mix.loss)}\n")
+    }
+
+    for order in lines_for(orders, "batches", name) {
+      text.add(batches_text(mix.section, order.count))
     }
   }
 
