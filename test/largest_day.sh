@@ -89,6 +89,25 @@ head -n 1 long | sed 's/^./make 1 1 /; s/.$//' | save orders
 echo 1 | diff - code
 echo 'error: unwritable' | diff - err
 
+# 87,000 items in 100 batches. All but the wheat weigh 1.0 g, which only goes round the first ten.
+awk 'BEGIN {
+  print "[dough]\nflour 100 wheat"
+  for (i = 1; i <= 87000; i++) printf "add 1 %x\n", i
+}' | save many
+printf 'make 1 87100 dough\nbatches 100 dough\n' | save orders
+plan orders many
+expect_line '= batch 10 8701.0'
+expect_line '= batch 11 1.0'
+[ "$(wc -l < out)" -eq $((87003 + 100 * 87002 + 87003)) ]
+
+# Each of the 50,000 nested sections weighs 10.0 g, and is made in 100 batches.
+awk 'BEGIN {
+  print "make 1 20 dough"
+  for (i = 1; i <= 50000; i++) printf "batches 00100 %x\n", i
+}' | save orders
+plan orders deep
+[ "$(grep -c '^= batch [0-9]* 0.1$' out)" = 5000000 ]
+
 # As many orders as fit, and then as many of the heaviest, whose loss wouldn't fit in 64 bits.
 printf '[a]\nflour 100 wheat\n' > small
 yes 'make 1 1 a' | head -n 95325 | save orders
