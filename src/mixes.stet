@@ -1,4 +1,6 @@
 // Scales a formula to a dough weight, which gives what to weigh for each mix.
+part proofs/mixes
+
 import ./amounts { BatchCount, DoughWeight, Grams }
 import ./formula { Formula, Section, any_lists }
 import ./shares
@@ -63,21 +65,59 @@ pub fn weigh(section: Section, weight: Grams) -> Mix {
   Mix { name: section.name, weight, portions }
 }
 
+// R10: the batch has each of the mix's items in order, with its own part of that item's weight.
+pub spec fn is_batch_of(batch: Mix, mix: Mix, count: Int, number: Int) -> Bool {
+  1 <= number <= count
+    and batch.portions.size == mix.portions.size
+    and every i, whole in mix.portions {
+      matches(batch.portions[i], whole.kind, whole.name)
+        and batch.portions[i].weight.units
+          == shares.equal_parts(whole.weight.units, count)[number - 1]
+    }
+}
+
 // What to weigh for one of a mix's batches, which are numbered from 1 (R10). Only one is worked out
 // at a time, since together they can be a hundred times the size of the mix.
 pub fn batch_of(mix: Mix, count: BatchCount, number: Int) -> Mix {
   proved require 1 <= number <= count
+  claim never panics
+  claim is_batch_of(result, mix, count, number)
+
+  // No batch is short of an item, or over, by as much as a tenth of a gram.
+  claim every i, whole in mix.portions {
+    -count < result.portions[i].weight.units * count - whole.weight.units < count
+  }
 
   portions = mix.portions.map(portion => Portion {
     ..portion,
     weight: Grams.units(shares.equal_part(portion.weight.units, count, number - 1)),
   })
 
+  prove every i, portion in portions { 0 <= portion.weight <= mix.portions[i].weight }
+  prove portions.sum(portion => portion.weight.units) <= mix.weight.units
   Mix {
     name: mix.name,
     weight: Grams.units(portions.sum(portion => portion.weight.units)),
     portions,
   }
+}
+
+// Weighing every batch takes just what the whole mix does, of each item and in all.
+pub proof fn batches_add_up(mix: Mix, count: BatchCount, batches: [Mix]) {
+  require batches.size == count, every i, batch in batches { is_batch_of(batch, mix, count, i + 1) }
+
+  claim every i, whole in mix.portions {
+    batches.sum(batch => batch.portions[i].weight.units) == whole.weight.units
+  }
+
+  claim batches.sum(batch => batch.weight.units) == mix.weight.units
+
+  prove every i, whole in mix.portions {
+    batches.map(batch => batch.portions[i].weight.units)
+      == shares.equal_parts(whole.weight.units, count)
+  }
+
+  first_items_add_up(mix, batches, mix.portions.size)
 }
 
 // Adds what a mix uses of other sections to the weights that are needed of them.

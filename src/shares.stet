@@ -115,10 +115,21 @@ pub fn split(total: Int, shares: [Int]) -> List<Int> {
   parts
 }
 
-// The part at `index` when a total is split into `count` equal shares. Their remainders all tie, so
-// the leftover units go to the earliest.
+// R3 for equal shares. Their remainders all tie, so the leftover units go to the earliest.
+pub spec fn equal_parts(total: Int, count: Int) -> [Int] {
+  require total >= 0, count > 0
+  claim is_split(result, total, range_list(0, count).map(_ => 1))
+
+  parts = range_list(0, count).map(i => total / count + if i < total % count { 1 } else { 0 })
+  proof equal_parts_add_up(parts, total / count, total % count)
+  parts
+}
+
+// Gives just one part of a split into `count` equal shares.
 pub fn equal_part(total: Int, count: Int, index: Int) -> Int {
   proved require total >= 0, 0 <= index < count
+  claim never panics
+  claim result == equal_parts(total, count)[index]
 
   total / count + Int(index < total % count)
 }

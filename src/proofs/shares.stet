@@ -37,3 +37,10 @@ proof fn leftover_fits(total: Int, shares: [Int], floors: [Int], remainders: [i1
 
   floors_add_up(total, shares.sum(), shares, floors, remainders)
 }
+
+proof fn equal_parts_add_up(parts: [Int], floor: Int, leftover: Int) {
+  require leftover >= 0, every i, part in parts { part == floor + Int(i < leftover) }
+  claim parts.sum() == parts.size * floor + min(leftover, parts.size)
+
+  if parts.size > 0 { equal_parts_add_up(parts[..parts.size - 1], floor, leftover) }
+}
