@@ -18,11 +18,5 @@ proof fn first_items_add_up(mix: Mix, batches: [Mix], size: Int) {
 
   claim batches.sum(batch => weight_of_first(batch, size)) == weight_of_first(mix, size)
 
-  if size > 0 {
-    first_items_add_up(mix, batches, size - 1)
-    prove every batch in batches {
-      weight_of_first(batch, size)
-        == weight_of_first(batch, size - 1) + batch.portions[size - 1].weight.units
-    }
-  }
+  if size > 0 { first_items_add_up(mix, batches, size - 1) }
 }
