@@ -61,6 +61,21 @@ several files are one mix, which is made once, so they have to agree.
 
 A failure in a file begins with that file's name, as in `orders.txt: line 3: unknown`.
 
+A mix that's too big for the mixer can be made in up to 100 batches. With `batches 2 dough` in those
+orders, these lines follow the dough's `= loss`, and the rest of the sheet stays as it was:
+
+    = batch 1 1050.0
+    flour 500.0 wheat
+    add 300.0 water
+    use 250.0 levain
+    = batch 2 1050.0
+    flour 500.0 wheat
+    add 300.0 water
+    use 250.0 levain
+
+If an item doesn't divide evenly, its spare tenths go to the earliest batches. A batch weighs the
+sum of its items, so the first can outweigh the last by 0.1 g for each item.
+
 ## Pasted text
 A line is a `syntax` mistake if it holds a control character other than a tab, such as a CR with no
 LF after it, or a line or paragraph separator, a zero-width space or a stray byte order mark. That
@@ -111,8 +126,8 @@ ingredients.
   flour and an add. Otherwise they're refused for the first line that disagrees, with its word and
   file. Each section is kept once, at its last appearance (R7).
 - Given how the orders are cut into lines and what each line says by itself, they're refused for
-  their first mistake, with its word and line. Any others are read as just the makes and losses that
-  their lines hold. There has to be at least one `make`.
+  their first mistake, with its word and line. Any others are read as just the makes, losses and
+  counts of batches that their lines hold. There has to be at least one `make`.
 
 **A day's weights**, for a day that isn't refused as `too-heavy`:
 - Just the mixes that are ordered, or used by one that's made, are made, and each only once (R8).
@@ -121,6 +136,12 @@ ingredients.
   is its percentage of that whole need, rounded up to a tenth (R9). No mix weighs over 1000000 g.
 - Each flour and each add has one row, with all of its weight. There are no other rows. The total is
   their sum, and equals all of the pieces and losses (P5).
+
+**A mix's batches** (R10), given the mix and the count:
+- Each batch has all of the mix's items, in order, and weighs their sum.
+- Each item is split equally among the batches by R3. So no batch is off its exact share of an item
+  by as much as a tenth of a gram, and the spare tenths go to the earliest.
+- Together, the batches take just what the whole mix does, of each item and in all.
 
 **The command**, given the weight, the names and the bytes that it got from its arguments and input:
 - With GRAMS, all that it writes to standard output is one report, made from the formula that it
@@ -155,8 +176,11 @@ src/model_day.tests call none of the program's code.
   `= into` lines, and that no day within the limit is `too-heavy`. Also which file's failure comes
   first, and the name and word that it's printed with. Whole runs are compared with the models on
   generated days, with stray orders, damaged orders and files that disagree.
-- That a sheet adds up as it's printed (P5), and that reordering the files or the orders never
-  changes a weight (P6), on generated days.
+- That the sheet prints each batch once, in order, under the right mix and with that mix's count.
+  The generated days that are compared with the models have `batches` lines.
+- That a sheet and its batches add up as they're printed (P5, R10), that reordering the files or the
+  orders never changes a weight (P6), and that a `batches` line changes no other line (P7), on
+  generated days.
 - By examples: the arguments, files that are missing or unreadable, the size limit, which bytes are
   valid UTF-8, and output that can't be written. Inputs of the largest size, 1 MiB, are run through
   the built program.
