@@ -86,12 +86,16 @@ Every other character stays as it is, and names are compared byte for byte. So `
 ingredients.
 
 ## What's proved
-**Unseen characters**, given how the input is cut into lines:
+The proofs cover the steps between reading a file's lines and printing the answer. Cutting a file
+into lines, picking out a line's words and numbers, and laying out what's printed are only tested.
+R1, P1 and so on are the rules and promises in SPEC.md.
+
+**Unseen characters:**
 - A formula or an orders file is never accepted if any of its lines holds a refused character, even
   in a comment.
 - A line is read the same whichever of the spec's spaces stands in place of a plain one.
 
-**Reading a formula**, given how the input is cut into lines and what each line says by itself:
+**Reading a formula:**
 - A formula with mistakes is refused for the first one in the spec's order, with that mistake's word
   and line. That line is in the file, and isn't one that's skipped as blank.
 - Any other formula is read as just the sections and items that its lines hold, in order. There has
@@ -125,9 +129,9 @@ ingredients.
 - Formulas are only put together if sections of one name are alike, and no ingredient is both a
   flour and an add. Otherwise they're refused for the first line that disagrees, with its word and
   file. Each section is kept once, at its last appearance (R7).
-- Given how the orders are cut into lines and what each line says by itself, they're refused for
-  their first mistake, with its word and line. Any others are read as just the makes, losses and
-  counts of batches that their lines hold. There has to be at least one `make`.
+- Orders with mistakes are refused for the first one, with its word and line. Any other orders are
+  read as just the makes, losses and counts of batches that their lines hold. There has to be at
+  least one `make`.
 
 **A day's weights**, for a day that isn't refused as `too-heavy`:
 - Just the mixes that are ordered, or used by one that's made, are made, and each only once (R8).
@@ -143,22 +147,22 @@ ingredients.
   by as much as a tenth of a gram, and the spare tenths go to the earliest.
 - Together, the batches take just what the whole mix does, of each item and in all.
 
-**The command**, given the weight, the names and the bytes that it got from its arguments and input:
+**The command**, taking it that its arguments and files were read correctly:
 - With GRAMS, all that it writes to standard output is one report, made from the formula that it
   read and the weight that was asked for. So a formula with a mistake gives no weights.
 - It only refuses that formula for the reasons above. Its only other failures come from reading the
   arguments, reading the input or writing the report.
 - With `day`, it only starts to write once it has planned a sheet from the orders and all of the
   formulas that were named. So a file with a mistake gives no weights.
-- It exits with 0 just when it got to the end of that report or sheet, and no write failed.
-  Otherwise it prints one error, and that's all that it ever writes to standard error.
+- It exits with 0 just when nothing failed, including any write. With GRAMS, the whole report has
+  then been written. With `day`, it's only tested that the whole sheet has been.
+- If anything fails, it prints one error, and that's all that it ever writes to standard error.
 - No input makes it panic, as an overflow or a bad index would. That assumes that memory lasts, and
   that the system's own calls don't panic or hang.
 
 ## What's only tested
-Apart from those on unseen characters, the proofs start from lines that have been read. They stop at
-the numbers to be printed. The plain models in src/model.tests, src/model_reader.tests and
-src/model_day.tests call none of the program's code.
+The models below are a second, plain version of the spec, which calls none of the program's code.
+They're in src/model.tests, src/model_reader.tests and src/model_day.tests.
 - Cutting the input into lines, and reading one line: comments, spaces, names, numbers and their
   ranges. The claims use the program's own code for these, so they wouldn't notice a slip there.
   They're compared with the models on generated formulas with slips and untidy layouts, on every
@@ -172,10 +176,11 @@ src/model_day.tests call none of the program's code.
   Whole runs are compared with the models on generated formulas, and with the spec's examples.
 - That the weights total GRAMS and the flour percentages 100.0 as they're printed (P4), on generated
   formulas.
-- For a day: reading one line of the orders, the sheet's order and text, including its `= make` and
-  `= into` lines, and that no day within the limit is `too-heavy`. Also which file's failure comes
-  first, and the name and word that it's printed with. Whole runs are compared with the models on
-  generated days, with stray orders, damaged orders and files that disagree.
+- For a day: reading one line of the orders, and that no day within the limit is `too-heavy`. That
+  the whole sheet is written, with the right order and text, including its `= make` and `= into`
+  lines. Which file's failure comes first, and the name and word that it's printed with. Whole runs
+  are compared with the models on generated days, with stray orders, damaged orders and files that
+  disagree.
 - That the sheet prints each batch once, in order, under the right mix and with that mix's count.
   The generated days that are compared with the models have `batches` lines.
 - That a sheet and its batches add up as they're printed (P5, R10), that reordering the files or the
