@@ -43,3 +43,61 @@ One sentence said too much: that exit code 0 means the program got to the end of
 scratch copy I left out the sheet's last write. It printed nothing for a small day and exited with
 0, and all 199 claims were still proved. The program itself is right, and its tests compare whole
 sheets. README.md now says that this is only tested.
+
+## 2027-01-06, again, at a9e6b82
+**One minor bug, which a baker is unlikely to meet.** I found no wrong weight.
+
+### Bug: a readable file is refused, with two lines on standard error
+I saw this in two ways, with both `stet build` and `stet release`.
+
+**The input:** either of these.
+- Make 21 nested folders with names of 200 letters, so that the path is over 4,096 bytes. In the
+  innermost, save `[d]` and `flour 100 w` as `f`, and run `bakers 1 f`. This fails every time.
+- Save `make 1 100 dough` as `mon` and `make 2 100 dough` as `tue`. Have another process keep
+  switching a link `today` between them, by `symlink` and then `rename`, with no pause. Run
+  `bakers day today loaf.txt` with README.md's loaf. About a third of the runs fail. With a pause of
+  1 ms between switches, none of 8,000 did.
+
+**The right answer:** the report, or either day's sheet, since the file is always there, and `cat`
+reads it every time. If it is refused, SPEC.md allows just one line on standard error. README.md
+also calls it proved that one error is all that's ever written there.
+
+**What it did:** it exited with 2, and printed no weights. Standard error had, for the first input:
+
+    Limits: denied a read of "f", because the working folder has no path, so no relative name can be checked. Start the program in another folder
+    error: unreadable
+
+For the second, with the folder's path in place of the dots:
+
+    Limits: denied a read of "today", since a symbolic link leads it to "…/tue", which package.stet doesn't list. To allow it, add that place to `may read`
+    today: error: unreadable
+
+### What else I tried
+All of this gave the right answer.
+- 1,700 formulas and 1,700 days against a new model, 200 of each on a release build. They were
+  large: up to 1,200 sections, shared between files in different orders, with many ties, losses and
+  batches, and sheets of up to 17 MB. Names differed in just one character or looked like the
+  sheet's own lines, and numbers had up to 44 leading zeros.
+- 30,000 inputs with good and bad UTF-8, CRs and NULs, many at the edges of 4, 64 and 128 KiB, and
+  at the size limit.
+- 12,000 generated paths through links, `..`, doubled slashes and files, against what the system
+  itself opens. Also long chains of links, and a working folder that's deleted or renamed.
+- A file or link that's replaced, made or removed while the program waits for an earlier file, and a
+  file that's saved over and over by renaming.
+- Terminals, sockets and nonblocking pipes, as input and as output. Named pipes, `<(…)`, `/dev/fd`
+  and deleted files as input. Pauses of 70 s in reading and writing, stopping and resuming, and a
+  terminal that hangs up partway, which is `unreadable`.
+- 3,000 files with only 8 descriptors, a small stack, an empty environment and a German locale.
+
+I couldn't try a file without read permission, since this session's user can read them all.
+
+### For the owner to decide
+These follow SPEC.md, and exit with 0. The five in the review above are still open too.
+1. **`add` in place of `use` can leave a day short of levain.** Take README.md's loaf, and a second
+   file with `[rye]`, `flour 100 rye`, `add 80 water` and `add 20 levain`. The orders
+   `make 2 1050 dough` and `make 10 1000 rye` need 1500 g of levain, but the sheet mixes
+   `[levain] 500.0`. The other 1000 g is listed among the ingredients (R4). Should an ingredient
+   with the name of one of the day's mixes bring a warning?
+2. **A loss is a share of the need, and not of what's mixed** (R9). `make 100 1000 dough` with
+   `loss 5 dough` mixes 105000 g. If 5% of that sticks to the bowl, as README.md's example puts it,
+   99750 g is left, and the last piece is 250 g short. Is that how you measure your loss?
