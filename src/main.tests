@@ -852,6 +852,55 @@ test "batches: too-heavy goes by the whole mix" with scenarios {
   expect_day(orders_text, [("loaf.txt", levain_loaf)], refused(1, "error: too-heavy"))
 }
 
+const rye_with_added_levain = "[rye]\nflour 100 rye\nadd 80 water\nadd 20 levain\n"
+
+test "day: an add of a levain that an earlier file uses" with scenarios {
+  expect_day(
+    "make 2 1050 dough\nmake 10 1000 rye\n",
+    [("loaf.txt", levain_loaf), ("rye.txt", rye_with_added_levain)],
+    refused(1, "rye.txt: line 4: conflict"),
+  )
+}
+
+test "day: a use of a levain that an earlier file adds, even if that isn't ordered" with scenarios {
+  expect_day(
+    "make 2 1050 dough\n",
+    [("rye.txt", rye_with_added_levain), ("loaf.txt", levain_loaf)],
+    refused(1, "loaf.txt: line 4: conflict"),
+  )
+}
+
+test "a dough that both adds and uses levain can be scaled, but not put in a day" with scenarios {
+  input = """
+    [dough]
+    flour 100 wheat
+    add 10 levain
+    use 40 levain
+    [levain]
+    flour 100 rye
+    add 100 water
+
+    """
+  stdout = """
+    [dough] 1500.0
+    flour 1000.0 wheat
+    add 100.0 levain
+    use 400.0 levain
+    [levain] 400.0
+    flour 200.0 rye
+    add 200.0 water
+    = overall
+    flour 1000.0 83.3% wheat
+    flour 200.0 16.7% rye
+    add 100.0 8.3% levain
+    add 200.0 16.7% water
+    = flour 1200.0
+
+    """
+  expect_run("1500", input, CommandResult { stdout })
+  expect_day("make 1 1500 dough", [("loaf.txt", input)], refused(1, "loaf.txt: line 4: conflict"))
+}
+
 // Runs `day` on files that a test has made.
 fn expect_model_day(orders_text: [u8], files: [(Text, Text)]) {
   expected = CommandResult { stdout: model_day.sheet(orders_text, files) } catch refusal {
