@@ -35,9 +35,26 @@ fn put_with_uses(
   file.insert(0, section)
 }
 
-// Gives each file's name and text. One of them has all of the sections.
+// Gives files that agree. Where a section would add another that's used, it adds s0, which isn't.
 pub fn Day.files(self) -> List<(Text, Text)> {
-  sections = model.build(@steps)
+  var sections = model.build(@steps)
+  used = model.names_of(sections, "use")
+  for edit section in sections {
+    for edit item in section.items {
+      if item.kind == "add" and item.name != section.name and used.has(item.name) {
+        item.name = "s0"
+      }
+    }
+  }
+
+  @files_of(sections)
+}
+
+// Gives files that may both add and use a section.
+pub fn Day.careless_files(self) -> List<(Text, Text)> { @files_of(model.build(@steps)) }
+
+// Gives each file's name and text. One of them has all of the sections.
+fn Day.files_of(self, sections: [Section]) -> List<(Text, Text)> {
   doughs = sections.filter(section => section.items.any(item => item.kind == "flour"))
   var texts = @picks.first_items(4).map(pick => {
     var file = List<Section>()

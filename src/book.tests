@@ -1,4 +1,5 @@
 import ./failures { Mistake }
+import ./model_day
 
 // The files are named 1, 2 and so on.
 pub fn book_of(texts: [Str]) -> Book {
@@ -67,4 +68,36 @@ test "the first clash is reported, file by file and then line by line" {
 test "two files can't make a cycle" {
   backward = "[levain]\nflour 100 rye\nuse 1 country\n[country]\nflour 100 wheat"
   expect_clash([country, backward], clash("2", 1, :differs))
+}
+
+// Gives each valid formula that adds up to `more` lines to `start`.
+fn short_formulas(start: Str, more: Int) -> List<Text> {
+  var texts = List<Text>()
+  {
+    _ = formula.read(start)
+    texts.push(start)
+  } catch _ {}
+
+  if more == 0 { return texts }
+  lines = ["[a]", "[b]", "add 1 a", "add 1 b", "use 1 a", "use 1 b"]
+  texts + lines.flat_map(line => short_formulas("{start}{line}\n", more - 1))
+}
+
+test "every pair of short files has the model's first clash, on the model's line" {
+  texts = short_formulas("[a]\nflour 100 c\n", 5) + short_formulas("[c]\nflour 100 c\n", 5)
+  for first in texts {
+    for second in texts {
+      expected = (model_day.read_files([("1", first), ("2", second)])
+          .map(section => section.name)
+          .join(" ")) catch refusal {
+        refusal.message
+      }
+
+      found = names_in([first, second]) catch BadFile { name, problem: :line(bad) } {
+        "{name}: line {bad.line_number}: {bad.mistake.word}"
+      }
+
+      expect (first, second, found) == (first, second, expected)
+    }
+  }
 }

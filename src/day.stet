@@ -168,6 +168,17 @@ pub fn plan(book: Book, orders: Orders) -> List<MadeMix> {
       <= Int.max_value()
   }
 
+  // P8: no mix is left short because another takes some of it by an `add`.
+  claim if succeeds {
+    every made in result {
+      every added in made.mix.portions {
+        if added.kind == :add and added.name != made.mix.name {
+          not any used in portions_of(result) { matches(used, :use, added.name) }
+        }
+      }
+    }
+  }
+
   spec sections = book.sections
 
   // This only holds the mixes that are to be made, and haven't been weighed yet.

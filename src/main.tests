@@ -955,6 +955,12 @@ test "day: a file with other kinds for the same names gives just what the model 
   expect_model_day(bake.order_lines().join("\n"), files)
 }
 
+test "P8: files that may both add and use a section give just what the model does" (
+  bake: bakery.Day,
+) with scenarios {
+  expect_model_day(bake.order_lines().join("\n"), bake.careless_files())
+}
+
 // Changes one byte of valid orders, or cuts them short there.
 test "day: damaged orders give just what the model does" (position: u8, new_byte: u8?)
     with scenarios {

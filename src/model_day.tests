@@ -15,8 +15,21 @@ fn recipe(entries: [Entry], header: Entry) -> List<(Text, Int, Text)> {
   model_reader.items_of(entries, header).map(item => (item.kind, item.percent, item.name))
 }
 
+// An entry's kind, except that an add inside the section of its own name is set apart.
+fn role(entries: [Entry], entry: Entry) -> Text {
+  is_own = entries.any(header => header.number == entry.section and header.name == entry.name)
+  if entry.kind == "add" and is_own { "own" } else { entry.kind }
+}
+
 fn compare(entries: [Entry], earlier_files: [List<Entry>]) {
-  for entry in entries {
+  for i, entry in entries {
+    for earlier in earlier_files + [copy entries[..i]] {
+      for other in earlier.filter(other => other.name == entry.name) {
+        roles = "{role(earlier, other)} {role(entries, entry)}"
+        if roles is "use add" | "add use" { fail refusal(entry.number, "conflict") }
+      }
+    }
+
     for earlier in earlier_files {
       for other in earlier.filter(other => other.name == entry.name) {
         kinds = "{other.kind} {entry.kind}"
@@ -30,7 +43,7 @@ fn compare(entries: [Entry], earlier_files: [List<Entry>]) {
 }
 
 // Lists the sections of all the files, each at its last appearance.
-fn read_files(files: [(Text, Text)]) -> List<Section> {
+pub fn read_files(files: [(Text, Text)]) -> List<Section> {
   entries = files.map(((name, text)) => {
     model_reader.read_entries(text) catch refused { fail in_file(name, refused) }
   })
