@@ -61,6 +61,10 @@ several files are one mix, which is made once, so they have to agree.
 
 A failure in a file begins with that file's name, as in `orders.txt: line 3: unknown`.
 
+Only a `use` has more of a mix made. So if the files have both `use 50 levain` and `add 20 levain`,
+the later line is a `conflict`, whatever is ordered. `[levain]` itself may still hold yesterday's
+`add 20 levain`. `bakers GRAMS` doesn't make this check.
+
 A mix that's too big for the mixer can be made in up to 100 batches. With `batches 2 dough` in those
 orders, these lines follow the dough's `= loss`, and the rest of the sheet stays as it was:
 
@@ -126,9 +130,10 @@ R1, P1 and so on are the rules and promises in SPEC.md.
   weight over that same total flour, rounded half up (R6).
 
 **A day's files:**
-- Formulas are only put together if sections of one name are alike, and no ingredient is both a
-  flour and an add. Otherwise they're refused for the first line that disagrees, with its word and
-  file. Each section is kept once, at its last appearance (R7).
+- Formulas are only put together if sections of one name are alike, no ingredient is both a flour
+  and an add, and no section that's used is an add in another. Otherwise they're refused for the
+  first line that disagrees, with its word and file. Each section is kept once, at its last
+  appearance (R7).
 - Orders with mistakes are refused for the first one, with its word and line. Any other orders are
   read as just the makes, losses and counts of batches that their lines hold. There has to be at
   least one `make`.
@@ -138,6 +143,8 @@ R1, P1 and so on are the rules and promises in SPEC.md.
   Each is split by its own section's percentages.
 - Each weighs exactly its pieces, plus what the other mixes use of it, plus its loss (P5). The loss
   is its percentage of that whole need, rounded up to a tenth (R9). No mix weighs over 1000000 g.
+- The mixes never have an `add` and a `use` of one name, unless the `add` is in that name's own mix
+  (P8).
 - Each flour and each add has one row, with all of its weight. There are no other rows. The total is
   their sum, and equals all of the pieces and losses (P5).
 

@@ -12,15 +12,16 @@ pub data FormulaFile { name: Text, formula: Formula }
 
 // The sections are in the order of their last appearances.
 pub type Book { pub readonly sections: List<Section> }
-  claim has_distinct_names(@sections) and is_complete(@sections)
+  claim has_distinct_names(@sections) and is_complete(@sections) and adds_nothing_used(@sections)
 
 // The sections that have been checked so far.
 type Shelf {
   sections: List<Section> = [],
   places: Map<Text, Int> = Map(),
   items: Set<(Kind, Text)> = Set(),
+  outside_adds: Set<Text> = Set(),
 }
-  // The map and the set only save searching the sections.
+  // The map and the sets only save searching the sections.
   claim every section in @sections { @places.has(section.name) }
   claim every name, place in @places {
     @sections.get(place) is some(section) and section.name == name
@@ -29,6 +30,7 @@ type Shelf {
     @items.has((kind, name)) == any_lists(@sections, kind, name)
   }
 
+  claim every name: Text { @outside_adds.has(name) == is_added_outside(@sections, name) }
   claim all_agree(@sections)
 
 // Leaves out the line numbers, which differ from file to file.
@@ -46,31 +48,47 @@ fn has_same_items(one: Section, other: Section) -> Bool {
   true
 }
 
-fn Shelf.conflicts_with(self, item: Item) -> Bool {
-  claim result == conflicts(@sections, item)
-
+// `above` holds the items above this one in its section. An `add` inside the section of its own
+// name, such as yesterday's levain, never conflicts with a `use`.
+fn Shelf.conflicts_with(self, item: Item, section_name: Text, above: Set<(Kind, Text)>) -> Bool {
+  name = item.name
+  is_outside = name != section_name
   match item.kind {
-    :flour => @items.has((:add, item.name))
-    :add => @items.has((:flour, item.name))
-    :use => false
+    :flour => @items.has((:add, name))
+    :add => @items.has((:flour, name))
+      or (is_outside and (@items.has((:use, name)) or above.has((:use, name))))
+    :use => @outside_adds.has(name) or (is_outside and above.has((:add, name)))
   }
 }
 
-// Finds the first line of a later section that disagrees with these.
+// Finds the first line of a later section that disagrees with these, or with a line above it.
 fn Shelf.first_clash(self, section: Section) -> BadLine? {
   claim if result is some(bad) {
     is_first_clash(@sections, section, bad)
   } else {
     not differs(@sections, section)
-      and every item in section.items { not conflicts(@sections, item) }
+      and every at in 0..section.items.size { not conflicts(@sections, section, at) }
   }
 
   if @places.get(section.name) is some(place) and not has_same_items(@sections[place], section) {
     return BadLine { line_number: section.line_number, mistake: :differs }
   }
 
-  item = try section.items.first_where(item => @conflicts_with(item))
-  BadLine { line_number: item.line_number, mistake: :conflict }
+  var above = Set<(Kind, Text)>()
+  for at, item in section.items {
+    invariant every seen in 0..at { not conflicts(@sections, section, seen) }
+    invariant every kind: Kind, name: Text {
+      above.has((kind, name)) == has_item(section.items[..at], kind, name)
+    }
+
+    if @conflicts_with(item, section.name, above) {
+      return BadLine { line_number: item.line_number, mistake: :conflict }
+    }
+
+    above.add((item.kind, item.name))
+  }
+
+  none
 }
 
 fn Shelf.add(edit self, section: Section) {
@@ -80,11 +98,17 @@ fn Shelf.add(edit self, section: Section) {
   for at, item in section.items {
     invariant every kind: Kind, name: Text {
       @items.has((kind, name))
-        == (any_lists(@sections, kind, name)
-          or any seen in section.items[..at] { seen.kind == kind and seen.name == name })
+        == (any_lists(@sections, kind, name) or has_item(section.items[..at], kind, name))
+    }
+
+    invariant every name: Text {
+      @outside_adds.has(name)
+        == (is_added_outside(@sections, name)
+          or (name != section.name and has_item(section.items[..at], :add, name)))
     }
 
     @items.add((item.kind, item.name))
+    if item.kind == :add and item.name != section.name { @outside_adds.add(item.name) }
   }
 
   @places[section.name] = @sections.size

@@ -53,9 +53,35 @@ test "a flour in one file can't be an add in another" {
   expect_clash([country, "[a]\nflour 100 water"], clash("2", 2, :conflict))
 }
 
-test "a section's name never conflicts with an ingredient's" {
-  expect names_in([country, "[a]\nflour 100 levain\nuse 1 water\n[water]\nadd 1 country"])
-    == "country levain a water"
+test "an add conflicts with a use in its own file, at whichever comes later" {
+  expect_clash(
+    ["[a]\nflour 100 oat\nuse 1 levain\nadd 1 levain\n{levain}"],
+    clash("1", 4, :conflict),
+  )
+  expect_clash(["[a]\nflour 100 oat\nadd 1 levain\nuse 1 rye\n{rye}"], clash("1", 7, :conflict))
+}
+
+test "a section may add its own name, but that doesn't let another add it" {
+  fed = "{levain}add 20 levain"
+  loaf = "{country}add 20 levain"
+  expect names_in([fed, loaf, fed]) == "country levain"
+  expect_clash([fed, "[a]\nflour 100 oat\nadd 1 levain", loaf], clash("3", 3, :conflict))
+}
+
+test "an add of its own section's name still conflicts with a flour" {
+  expect_clash([levain, "[rye]\nflour 100 oat\nadd 1 rye"], clash("2", 3, :conflict))
+  expect_clash(["[rye]\nflour 100 oat\nadd 1 rye", levain], clash("2", 2, :conflict))
+}
+
+test "a flour may have any section's name, and an add that of one that isn't used" {
+  expect names_in([country, "[a]\nflour 100 levain\nuse 1 wheat\n[wheat]\nadd 1 country"])
+    == "country levain a wheat"
+}
+
+test "an add in one file can't be a use in another" {
+  uses_water = "[a]\nflour 100 levain\nuse 1 water\n[water]\nadd 1 country"
+  expect_clash([country, uses_water], clash("2", 3, :conflict))
+  expect_clash([uses_water, country], clash("2", 6, :conflict))
 }
 
 test "the first clash is reported, file by file and then line by line" {

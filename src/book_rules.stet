@@ -14,9 +14,20 @@ pub spec fn is_alike(one: Section, other: Section) -> Bool {
   }
 }
 
-// True if sections of one name are alike, and no ingredient is both a flour and an add.
+// True if there's an `add` of this name outside the section of that name.
+pub spec fn is_added_outside(sections: [Section], name: Text) -> Bool {
+  any section in sections { section.name != name and lists(section, :add, name) }
+}
+
+pub spec fn adds_nothing_used(sections: [Section]) -> Bool {
+  every name: Text {
+    not (is_added_outside(sections, name) and any_lists(sections, :use, name))
+  }
+}
+
+// True if sections of one name are alike, and no add conflicts with a flour or a `use`.
 pub spec fn all_agree(sections: [Section]) -> Bool {
-  has_no_conflict(sections) and every one in sections {
+  has_no_conflict(sections) and adds_nothing_used(sections) and every one in sections {
     every other in sections { one.name != other.name or is_alike(one, other) }
   }
 }
@@ -25,9 +36,22 @@ pub spec fn differs(earlier: [Section], section: Section) -> Bool {
   any other in earlier { other.name == section.name and not is_alike(other, section) }
 }
 
-pub spec fn conflicts(earlier: [Section], item: Item) -> Bool {
-  (item.kind == :flour and any_lists(earlier, :add, item.name))
-    or (item.kind == :add and any_lists(earlier, :flour, item.name))
+pub spec fn has_item(items: [Item], kind: Kind, name: Text) -> Bool {
+  any item in items { item.kind == kind and item.name == name }
+}
+
+// True if a section's item `at` conflicts with one in an earlier section, or above it in its own.
+pub spec fn conflicts(earlier: [Section], section: Section, at: Int) -> Bool {
+  item = section.items.get(at) else return false
+  name = item.name
+  above = section.items[..at]
+  is_outside = name != section.name
+  match item.kind {
+    :flour => any_lists(earlier, :add, name)
+    :add => any_lists(earlier, :flour, name)
+      or (is_outside and (any_lists(earlier, :use, name) or has_item(above, :use, name)))
+    :use => is_added_outside(earlier, name) or (is_outside and has_item(above, :add, name))
+  }
 }
 
 // True if `bad` is the first line of the section that disagrees with the earlier ones.
@@ -38,8 +62,8 @@ pub spec fn is_first_clash(earlier: [Section], section: Section, bad: BadLine) -
 
   bad.mistake == :conflict and any at, item in section.items {
     bad.line_number == item.line_number
-      and conflicts(earlier, item)
-      and every above in section.items[..at] { not conflicts(earlier, above) }
+      and conflicts(earlier, section, at)
+      and every above in 0..at { not conflicts(earlier, section, above) }
   }
 }
 

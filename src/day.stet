@@ -2,7 +2,7 @@
 part proofs/day
 
 import ./amounts { Grams, ItemPercent, max_dough_weight, max_input_bytes }
-import ./book { Book }
+import ./book { Book, adds_nothing_used }
 import ./failures { Failure }
 import ./formula { Section, has_section }
 import ./ingredients
@@ -44,6 +44,17 @@ pub spec fn is_made(made_mixes: [MadeMix], name: Text) -> Bool {
 pub spec fn is_each_made_once(made_mixes: [MadeMix]) -> Bool {
   every i in 0..made_mixes.size {
     every j in 0..i { made_mixes[j].mix.name != made_mixes[i].mix.name }
+  }
+}
+
+// P8: there's no `add` and `use` of one name, unless the `add` is in that name's own mix.
+pub spec fn adds_no_used_mix(made_mixes: [MadeMix]) -> Bool {
+  every made in made_mixes {
+    every added in made.mix.portions {
+      if added.kind == :add and added.name != made.mix.name {
+        not any used in portions_of(made_mixes) { matches(used, :use, added.name) }
+      }
+    }
   }
 }
 
@@ -169,15 +180,7 @@ pub fn plan(book: Book, orders: Orders) -> List<MadeMix> {
   }
 
   // P8: no mix is left short because another takes some of it by an `add`.
-  claim if succeeds {
-    every made in result {
-      every added in made.mix.portions {
-        if added.kind == :add and added.name != made.mix.name {
-          not any used in portions_of(result) { matches(used, :use, added.name) }
-        }
-      }
-    }
-  }
+  claim if succeeds { adds_no_used_mix(result) }
 
   spec sections = book.sections
 
@@ -228,6 +231,7 @@ pub fn plan(book: Book, orders: Orders) -> List<MadeMix> {
     }
 
     prove every i in 0..=index { weight_of(made.mix.portions, :use, sections[i].name) == 0 }
+    prove weight_without_uses(made.mix.portions) >= 0
     prove portions_of(made_mixes + [made]) == portions_of(made_mixes) + made.mix.portions
     prove every name: Text {
       need_of(makes, made_mixes + [made], name)
@@ -240,6 +244,7 @@ pub fn plan(book: Book, orders: Orders) -> List<MadeMix> {
 
   prove needed.size == 0
   proof losses_fit(made_mixes, orders)
+  proof mixes_add_nothing_used(made_mixes, sections)
   made_mixes
 }
 

@@ -2,7 +2,7 @@ part of book
 
 proof fn still_agree(earlier: [Section], section: Section) {
   require all_agree(earlier), not differs(earlier, section)
-  require every item in section.items { not conflicts(earlier, item) }
+  require every at in 0..section.items.size { not conflicts(earlier, section, at) }
   require every name: Text {
     not (lists(section, :flour, name) and lists(section, :add, name))
   }

@@ -1,7 +1,7 @@
-// Why a day's sums fit in an Int: its pieces and losses each come from a line of one file.
 part of day
 
-// In tenths of a gram.
+// A day's sums fit in an Int, since its pieces and losses each come from a line of one file. These
+// are in tenths of a gram.
 const max_make = 100_000 * max_dough_weight.units
 const max_all_pieces = max_input_bytes * max_make
 
@@ -17,4 +17,17 @@ proof fn losses_fit(made_mixes: [MadeMix], orders: Orders) {
   lossy = made_mixes.filter(made => made.loss is not none)
   prove all_losses(made_mixes) <= lossy.size * max_dough_weight.units
   pigeonhole(lossy, made => made.mix.name, orders.losses.keys())
+}
+
+proof fn mixes_add_nothing_used(made_mixes: [MadeMix], sections: [Section]) {
+  require adds_nothing_used(sections)
+  require every made in made_mixes {
+    any section in sections { is_mix_of(made.mix, section) }
+  }
+
+  claim adds_no_used_mix(made_mixes)
+
+  prove every portion in portions_of(made_mixes) {
+    formula.any_lists(sections, portion.kind, portion.name)
+  }
 }
