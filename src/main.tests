@@ -293,6 +293,15 @@ test "capitals and the Persian joiner are kept" with scenarios {
   expect_run("1800", input, CommandResult { stdout })
 }
 
+test "a fraction isn't taken for part of the yeast's name" with scenarios {
+  expect_run("1015", "[dough]\nflour 100 wheat\nadd 1 1/2 yeast\n", refused(1, "line 3: syntax"))
+}
+
+test "a fraction is refused after any space, before its own line's range" with scenarios {
+  input = "[dough]\nflour 99 wheat\nflour 0\u{a0}½ malt\n"
+  expect_run("1000", input, refused(1, "line 3: syntax"))
+}
+
 const loaf = "[dough]\nflour 100 wheat\n"
 
 test "usage is checked before the file is looked at" with scenarios {
