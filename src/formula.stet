@@ -17,6 +17,9 @@ pub type Formula { pub readonly sections: List<Section> }
   claim has_distinct_names(@sections) and has_no_conflict(@sections)
   claim every section in @sections { has_distinct_items(section) }
 
+  // No ingredient has lost a fraction of its percentage to its name.
+  claim loses_no_fraction(@sections)
+
   // Flours total 100, and only a later section may have none.
   claim every index, section in @sections {
     flour_total(section) == 100_000 or (index > 0 and not has_flour(section))

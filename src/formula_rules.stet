@@ -36,6 +36,14 @@ pub spec fn has_no_conflict(sections: [Section]) -> Bool {
   }
 }
 
+pub spec fn loses_no_fraction(sections: [Section]) -> Bool {
+  every section in sections {
+    every item in section.items {
+      item.kind == :use or not syntax.starts_with_fraction(item.name)
+    }
+  }
+}
+
 pub spec fn has_flour(section: Section) -> Bool {
   any item in section.items { item.kind == :flour }
 }

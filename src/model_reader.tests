@@ -80,6 +80,16 @@ pub fn is_name(name: Str) -> Bool {
     and chars.all(char => char != '[' and char != ']')
 }
 
+fn has_at(name: Str, place: Int, choices: Str) -> Bool {
+  name.char_list().get(place) is some(char) and choices.chars.has(char)
+}
+
+pub fn has_fraction_first(name: Str) -> Bool {
+  digits = "0123456789"
+  has_at(name, 0, "¼½¾⅐⅑⅒⅓⅔⅕⅖⅗⅘⅙⅚⅛⅜⅝⅞")
+    or (has_at(name, 0, digits) and has_at(name, 1, "/\u{2044}") and has_at(name, 2, digits))
+}
+
 // Returns none if the line is malformed, or is an item before any section.
 fn read_entry(words: [Text], number: Int, section: Int) -> Entry? {
   line = words.join(" ")
@@ -96,6 +106,7 @@ fn read_entry(words: [Text], number: Int, section: Int) -> Entry? {
   kind = words[0]
   name = words[2..].join(" ")
   if not (kind == "flour" or kind == "add" or kind == "use") or not is_name(name) { return none }
+  if kind != "use" and has_fraction_first(name) { return none }
   Entry { number, section, kind, percent: try read_number(words[1], max_decimals: 3), name }
 }
 

@@ -60,6 +60,16 @@ fn is_name(text: Str) -> Bool {
     and not text.ends_with(" ")
 }
 
+// True for `1/2 yeast` and `½ yeast`, but not for `50/50 blend`.
+pub fn starts_with_fraction(name: Str) -> Bool {
+  var chars = name.chars
+  match chars.next() {
+    some('\u{bc}'..='\u{be}' | '\u{2150}'..='\u{215e}') => true
+    some('0'..='9') => chars.next() is some('/' | '\u{2044}') and chars.next() is some('0'..='9')
+    else => false
+  }
+}
+
 fn read_header(text: Str) -> Line? {
   name = try (try text.strip_prefix("[")).strip_suffix("]")
   if is_name(name) { :header(name) } else { none }

@@ -67,6 +67,33 @@ test "every character is refused, is a space or stays as it is" {
   }
 }
 
+test "every character, at each place in a fraction, is refused just where the model says" {
+  (before, after) = each(("", ""), ("", "/2"), ("1", "2"), ("1/", ""), ("1\u{2044}", ""))
+  for code in 0..=0x10ffff {
+    char = Char.of(u32(code)) else continue
+    if model_reader.is_refused(char) or char is '[' | ']' | '#' { continue }
+
+    name = "{before}{char}{after} a"
+    expect (name, read_line("add 1 {name}") is none)
+      == (name, model_reader.has_fraction_first(name))
+  }
+}
+
+test "a section's name may begin with a fraction, but an ingredient's may not" {
+  name = each("1/2", "0/0 a", "9\u{2044}16a", "¼", "⅞a")
+  expect read_line("{each("flour", "add")} 1 {name}") is none
+  expect read_line("use 1 {name}") == :item(:use, "1", name)
+  expect read_line("[{name}]") == :header(name)
+  expect read_order_line("make 1 1 {name}") == :make("1", "1", name)
+  expect read_order_line("loss 1 {name}") == :loss("1", name)
+  expect read_order_line("batches 1 {name}") == :batches("1", name)
+}
+
+test "an ingredient's name may begin with another number, or have a fraction later" {
+  name = each("00 flour", "50/50 blend", "000 water", "1", "1/", "1 / 2", "1 1/2", "1½", "cream ½")
+  expect read_line("add 1 {name}") == :item(:add, "1", name)
+}
+
 test "a line of the orders is a make, a loss, a count of batches or blank" {
   expect read_order_line("make 10 900 country") == :make("10", "900", "country")
   expect read_order_line(" make\t03  33.4 rye\u{a0} loaf#rolls") == :make("03", "33.4", "rye loaf")

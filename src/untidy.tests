@@ -55,6 +55,11 @@ const strays: List<Text> = [
   "add 1 wheat",
   "add 1 s1",
   "add 10000 sea salt",
+  "add 1 50/50 blend",
+  "use 1 1/2 sheet",
+  "[1/2 sheet]",
+  "add 1 1/2 yeast",
+  "flour 0 ⅞ wheat",
   "add 0 water",
   "flour 10000.001 wheat",
   "use 0.000 s9",
