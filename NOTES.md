@@ -30,6 +30,7 @@
     that mix, item by item, and what I weigh for a batch adds up to that batch's weight.
 14. A `batches` line only adds its batches to the sheet. Every other line stays as it was.
 15. No day's sheet has an `add` and a `use` of one name, unless the `add` is in that name's own mix.
+16. A file with a `flour` or `add` whose name begins with a fraction never gives me weights.
 
 ## Other rules that a user would notice
 - There are no options. `--help` alone is a `usage` error, and `-` is a file's name.

@@ -80,6 +80,11 @@ orders, these lines follow the dough's `= loss`, and the rest of the sheet stays
 If an item doesn't divide evenly, its spare tenths go to the earliest batches. A batch weighs the
 sum of its items, so the first can outweigh the last by 0.1 g for each item.
 
+## Fractions
+A `flour` or `add` whose name begins with a fraction, as in `add 1 1/2 yeast` or `add 1 ½ yeast`, is
+a `syntax` mistake. Write `add 1.5 yeast`. `00 flour` and `50/50 blend` are good names, and a
+section may be called `[1/2 sheet]`.
+
 ## Pasted text
 A line is a `syntax` mistake if it holds a control character other than a tab, such as a CR with no
 LF after it, or a line or paragraph separator, a zero-width space or a stray byte order mark. That
@@ -107,6 +112,8 @@ R1, P1 and so on are the rules and promises in SPEC.md.
 - In a formula that's been read, no section is empty, nothing is repeated, and no ingredient is both
   a flour and an add. The flours total 100 in the dough and in each other section that has any. Each
   `use` names a section further down, and each later section is used further up.
+- No formula is accepted with a flour or an add whose name begins with a fraction. Telling what's a
+  fraction is only tested.
 
 **Splitting** (R3):
 - There's one part for each share, and the parts add up to the total (P1). Each part is its exact
@@ -178,7 +185,8 @@ They're in src/model.tests, src/model_reader.tests and src/model_day.tests.
   refused character's mistake is `syntax`, and that a whole run is the same with any spaces. Each
   character that the spec names is tried at every place in two samples, and the untidy layouts have
   every space.
-- That no other character is refused or changed. Each one in Unicode is tried in a name.
+- That no other character is refused or changed. Each one in Unicode is tried in a name, and at
+  each place in a fraction.
 - The order and text of the report, how an error's word and line are printed, and its exit code.
   Whole runs are compared with the models on generated formulas, and with the spec's examples.
 - That the weights total GRAMS and the flour percentages 100.0 as they're printed (P4), on generated

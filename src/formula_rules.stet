@@ -96,6 +96,8 @@ pub spec fn sections_in(lines: [Str]) -> [Section] {
       and every item in section.items { has_content(lines, item.line_number) }
   }
 
+  claim loses_no_fraction(result)
+
   last = lines.last() else return []
   with_line(sections_in(lines[..lines.size - 1]), lines.size, syntax.read_line(last))
 }

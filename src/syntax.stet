@@ -79,6 +79,9 @@ fn read_item(text: Str) -> Line? {
   (word, some(rest)) = text.cut(' ') else return none
   (percent, some(name)) = rest.cut(' ') else return none
   kind = try Kind.from_name(word)
+
+  // The fraction was likely meant as part of the percentage. A `use` has to match a section's name.
+  if kind != :use and starts_with_fraction(name) { return none }
   if amounts.is_percent(percent) and is_name(name) { :item(kind, percent, name) } else { none }
 }
 
@@ -95,6 +98,7 @@ pub spec fn is_plain_text(line: Str) -> Bool {
 // Takes a line without its line end, and returns none if it's malformed.
 pub fn read_line(line: Str) -> Line? {
   claim if result is not none { is_plain_text(line) }
+  claim if result is some(:item(kind, _, name)) { kind == :use or not starts_with_fraction(name) }
 
   if line.chars.any(is_refused) { return none }
 
