@@ -302,6 +302,19 @@ test "a fraction is refused after any space, before its own line's range" with s
   expect_run("1000", input, refused(1, "line 3: syntax"))
 }
 
+test "two numbered blends don't become one flour" with scenarios {
+  input = """
+    [dough]
+    flour 100 blend #1
+    use 25 levain
+    [levain]
+    flour 100 blend #2
+    add 100 water
+
+    """
+  expect_run("1250", input, refused(1, "line 2: syntax"))
+}
+
 const loaf = "[dough]\nflour 100 wheat\n"
 
 test "usage is checked before the file is looked at" with scenarios {
@@ -908,6 +921,51 @@ test "a dough that both adds and uses levain can be scaled, but not put in a day
     """
   expect_run("1500", input, CommandResult { stdout })
   expect_day("make 1 1500 dough", [("loaf.txt", input)], refused(1, "loaf.txt: line 4: conflict"))
+}
+
+test "day: an order for a numbered dough doesn't go to the plain one" with scenarios {
+  orders_text = " #1 oven\nmake 2 1050 dough\nmake 4 1050 dough#2\n"
+  expect_day(orders_text, [("loaf.txt", levain_loaf)], refused(1, "orders.txt: line 3: syntax"))
+}
+
+test "day: the fractions, numbers in comments and shared names that are allowed" with scenarios {
+  orders_text = "#1 oven\nmake 2 1000 1/2 sheet # 2 trays, rack #3\n"
+  tray = """
+    [1/2 sheet]
+    flour 60 00 flour
+    flour 40 50/50 blend
+    add 50 olive
+    use 50 levain
+    [levain]
+    flour 100 rye
+    add 100 water
+    add 50 levain #yesterday's
+
+    """
+  olive = "[olive]\nflour 100 rye\n"
+  stdout = """
+    [1/2 sheet] 2000.0
+    flour 600.0 00 flour
+    flour 400.0 50/50 blend
+    add 500.0 olive
+    use 500.0 levain
+    = make 2 1000.0
+    [levain] 500.0
+    flour 200.0 rye
+    add 200.0 water
+    add 100.0 levain
+    = into 500.0 1/2 sheet
+    = ingredients
+    flour 600.0 00 flour
+    flour 400.0 50/50 blend
+    flour 200.0 rye
+    add 500.0 olive
+    add 200.0 water
+    add 100.0 levain
+    = total 2000.0
+
+    """
+  expect_day(orders_text, [("tray.txt", tray), ("olive.txt", olive)], CommandResult { stdout })
 }
 
 // Runs `day` on files that a test has made.
