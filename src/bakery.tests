@@ -116,5 +116,9 @@ pub const stray_orders: List<Text> = [
   "batches 0 s0",
   "batches 101 s9",
   "batches 2.0 s0",
+  "make 0 1 s0 #2",
+  "loss 1 s1#1",
+  "batches 2 s0 #9",
+  "#1 oven",
   "# \u{200b}",
 ]

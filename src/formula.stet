@@ -223,6 +223,11 @@ pub fn read(input: [u8]) -> Formula {
     input.utf8() is some(text) and every line in text.lines() { syntax.is_plain_text(line) }
   }
 
+  // Nor is one accepted that would lose a name's number to a comment.
+  claim if succeeds {
+    input.utf8() is some(text) and every line in text.lines() { not syntax.cuts_off_number(line) }
+  }
+
   text = input.utf8() else fail Failure.encoding
   sections = read_sections(text)
   prove every index, line in text.lines() { syntax.is_plain_text(line) } by {

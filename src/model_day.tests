@@ -83,7 +83,7 @@ fn read_orders(input: [u8], sections: [Section]) -> List<Order> {
   var orders = List<Order>()
   for i, line in model_reader.read_lines(text) {
     number = i + 1
-    if line.has_refused { fail refusal(number, "syntax") }
+    if line.is_malformed { fail refusal(number, "syntax") }
     if line.words.is_empty() { continue }
 
     order = read_order(line.words) else fail refusal(number, "syntax")

@@ -12,7 +12,7 @@ pub data Entry { number: Int, section: Int, kind: Text, percent: Int = 0, name: 
 pub fn refusal(number: Int, word: Str) -> Refusal { Refusal { message: "line {number}: {word}" } }
 
 // A physical line. Its words leave out its comment.
-pub data Line { words: List<Text> = [], has_refused: Bool = false }
+pub data Line { words: List<Text> = [], is_malformed: Bool = false }
 
 // Takes a character that's neither part of a line end nor the leading byte order mark.
 pub fn is_refused(char: Char) -> Bool {
@@ -35,8 +35,13 @@ pub fn read_lines(text: Str) -> List<Line> {
       is_in_word = false
       is_in_comment = false
     } else if is_refused(char) {
-      lines[lines.size - 1].has_refused = true
+      lines[lines.size - 1].is_malformed = true
     } else if is_in_comment or char == '#' {
+      edit line = lines[lines.size - 1]
+      if not is_in_comment and line.words.size > 0 and chars.get(i + 1) is some('0'..='9') {
+        line.is_malformed = true
+      }
+
       is_in_comment = true
     } else if spaces.has(char) {
       is_in_word = false
@@ -114,7 +119,7 @@ fn first_pass(text: Str) -> List<Entry> {
   var entries = List<Entry>()
   for i, line in read_lines(text) {
     number = i + 1
-    if line.has_refused { fail refusal(number, "syntax") }
+    if line.is_malformed { fail refusal(number, "syntax") }
     if line.words.is_empty() { continue }
 
     section = entries.last()?.section else 0

@@ -102,6 +102,11 @@ pub fn read(input: [u8], book: Book) -> Orders {
     input.utf8() is some(text) and every line in text.lines() { syntax.is_plain_text(line) }
   }
 
+  // Nor are any accepted that would lose a name's number to a comment.
+  claim if succeeds {
+    input.utf8() is some(text) and every line in text.lines() { not syntax.cuts_off_number(line) }
+  }
+
   text = input.utf8() else fail Failure.encoding
   section_names = Set.of(book.sections.map(section => section.name))
   var orders = Orders {}

@@ -95,9 +95,21 @@ pub spec fn is_plain_text(line: Str) -> Bool {
   }
 }
 
+// True if a line could lose the end of a name such as `blend #1`: it has a `#` and then a digit,
+// which are neither inside a comment nor the first thing on the line.
+pub spec fn cuts_off_number(line: Str) -> Bool {
+  bytes = plain_bytes(line.chars.remaining())
+  any at in 0..bytes.size - 1 {
+    bytes[at] == '#'
+      and bytes[at + 1].is_digit()
+      and (every i in 0..at { bytes[i] != '#' })
+      and any i in 0..at { bytes[i] != ' ' }
+  }
+}
+
 // Takes a line without its line end, and returns none if it's malformed.
 pub fn read_line(line: Str) -> Line? {
-  claim if result is not none { is_plain_text(line) }
+  claim if result is not none { is_plain_text(line) and not cuts_off_number(line) }
   claim if result is some(:item(kind, _, name)) { kind == :use or not starts_with_fraction(name) }
 
   if line.chars.any(is_refused) { return none }
@@ -126,7 +138,7 @@ fn read_batches(text: Str) -> OrderLine? {
 
 // Does for a line of the orders what `read_line` does for one of a formula.
 pub fn read_order_line(line: Str) -> OrderLine? {
-  claim if result is not none { is_plain_text(line) }
+  claim if result is not none { is_plain_text(line) and not cuts_off_number(line) }
 
   if line.chars.any(is_refused) { return none }
 

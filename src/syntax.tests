@@ -94,6 +94,21 @@ test "an ingredient's name may begin with another number, or have a fraction lat
   expect read_line("add 1 {name}") == :item(:add, "1", name)
 }
 
+// Tries `start`, and each line that adds up to `more` characters to it.
+fn try_all_comments(start: Str, more: Int) {
+  is_accepted = read_line(start) is not none or read_order_line(start) is not none
+  expect (start, is_accepted) == (start, not model_reader.read_lines(start)[0].is_malformed)
+  if more == 0 { return }
+  for char in "# \u{a0}/09:a\u{661}\u{ff11}".chars { try_all_comments("{start}{char}", more - 1) }
+}
+
+test "every short comment, on any kind of line, is refused just where the model says" {
+  content =
+    each("", "[a]", "flour 1 a", "add 1 é", "use 1 a", "make 1 1 a", "loss 1 a", "batches 1 a")
+  try_all_comments("{content}#", 3)
+  for space in model_reader.spaces { try_all_comments("{space}{content}{space}#", 3) }
+}
+
 test "a line of the orders is a make, a loss, a count of batches or blank" {
   expect read_order_line("make 10 900 country") == :make("10", "900", "country")
   expect read_order_line(" make\t03  33.4 rye\u{a0} loaf#rolls") == :make("03", "33.4", "rye loaf")

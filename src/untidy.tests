@@ -3,7 +3,7 @@ import ./model_reader { spaces }
 
 type Gap = space | tab | mixed | pasted(u8) | pasted_run(u8, u8)
 type Zeros = three_decimals | fewest | leading
-type Comment = plain | header | item
+type Comment = plain | header | item | numbers
 
 fn any_space(choice: u8) -> Char { spaces[Int(choice) % spaces.size] }
 
@@ -18,9 +18,10 @@ fn Gap.text(self) -> Text {
 }
 
 table Comment.text(self) -> Str {
-  :plain  => "#"
-  :header => "#[s1] # twice"
-  :item   => "# flour 100 pâte"
+  :plain   => "#"
+  :header  => "#[s1] # twice"
+  :item    => "# flour 100 pâte"
+  :numbers => "# 2 trays, rack #3"
 }
 
 // How one line is written. None of it changes what the line means.
@@ -58,6 +59,9 @@ const strays: List<Text> = [
   "add 1 50/50 blend",
   "use 1 1/2 sheet",
   "[1/2 sheet]",
+  "#1 oven",
+  "add 0 water #2",
+  "[s1]#1",
   "add 1 1/2 yeast",
   "flour 0 ⅞ wheat",
   "add 0 water",
