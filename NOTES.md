@@ -31,6 +31,8 @@
 14. A `batches` line only adds its batches to the sheet. Every other line stays as it was.
 15. No day's sheet has an `add` and a `use` of one name, unless the `add` is in that name's own mix.
 16. A file with a `flour` or `add` whose name begins with a fraction never gives me weights.
+17. A formula or an orders file never gives me weights if a line's first `#` has an ASCII digit
+    right after it, and anything but spaces before it.
 
 ## Other rules that a user would notice
 - There are no options. `--help` alone is a `usage` error, and `-` is a file's name.

@@ -80,10 +80,14 @@ orders, these lines follow the dough's `= loss`, and the rest of the sheet stays
 If an item doesn't divide evenly, its spare tenths go to the earliest batches. A batch weighs the
 sum of its items, so the first can outweigh the last by 0.1 g for each item.
 
-## Fractions
+## Numbers in names
 A `flour` or `add` whose name begins with a fraction, as in `add 1 1/2 yeast` or `add 1 ½ yeast`, is
 a `syntax` mistake. Write `add 1.5 yeast`. `00 flour` and `50/50 blend` are good names, and a
 section may be called `[1/2 sheet]`.
+
+A `#` starts a comment, so it can't be part of a name. If a line's first `#` has a digit right after
+it, as in `flour 100 blend #1`, that's `syntax` too, in formulas and orders. Write `blend 1`, or
+`# 1` for a comment. `#1 oven` on its own line is just a comment.
 
 ## Pasted text
 A line is a `syntax` mistake if it holds a control character other than a tab, such as a CR with no
@@ -99,9 +103,11 @@ The proofs cover the steps between reading a file's lines and printing the answe
 into lines, picking out a line's words and numbers, and laying out what's printed are only tested.
 R1, P1 and so on are the rules and promises in SPEC.md.
 
-**Unseen characters:**
+**Unseen characters and comments:**
 - A formula or an orders file is never accepted if any of its lines holds a refused character, even
   in a comment.
+- Nor is one accepted if a line's first `#` has an ASCII digit right after it, and anything but
+  spaces before it.
 - A line is read the same whichever of the spec's spaces stands in place of a plain one.
 
 **Reading a formula:**

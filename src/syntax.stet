@@ -45,10 +45,12 @@ fn with_plain_spaces(line: Str) -> Text {
   text
 }
 
-// Drops the comment, and leaves one space between words and none around them.
-fn normalize(line: Str) -> Text {
+// Drops the comment, and leaves one space between words and none around them. Returns none if the
+// comment may be the end of a name, as in `blend #1`.
+fn normalize(line: Str) -> Text? {
   plain = with_plain_spaces(line)
-  (content, _) = plain.cut('#')
+  (content, comment) = plain.cut('#')
+  if comment?.get(0) is some('0'..='9') and content.bytes.any(byte => byte != ' ') { return none }
   content.split(' ').filter(word => not word.is_empty()).join(" ")
 }
 
@@ -114,7 +116,7 @@ pub fn read_line(line: Str) -> Line? {
 
   if line.chars.any(is_refused) { return none }
 
-  text = normalize(line)
+  text = try normalize(line)
   if text.is_empty() { return :blank }
   read_header(text) else read_item(text)
 }
@@ -142,7 +144,7 @@ pub fn read_order_line(line: Str) -> OrderLine? {
 
   if line.chars.any(is_refused) { return none }
 
-  text = normalize(line)
+  text = try normalize(line)
   if text.is_empty() { return :blank }
   read_make(text) else read_loss(text) else read_batches(text)
 }
