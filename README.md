@@ -40,7 +40,7 @@ several files are one mix, which is made once, so they have to agree.
     $ cat orders.txt
     make 2 1000 dough   # two pieces of 1000 g
     make 1 100 levain   # kept back
-    loss 5 dough        # 5% sticks to the bowl
+    loss 5 dough        # mix 5% more than is needed
     $ tmp/bakers day orders.txt loaf.txt
     [dough] 2100.0
     flour 1000.0 wheat
@@ -58,6 +58,10 @@ several files are one mix, which is made once, so they have to agree.
     flour 300.0 rye
     add 900.0 water
     = total 2200.0
+
+A loss is added to the need, and isn't a share of what's mixed. So `make 100 1000 dough` with
+`loss 5 dough` mixes 105000 g. If 5% of that sticks to the bowl, you're 250 g short, and it takes
+`loss 5.264 dough` to cover it.
 
 A failure in a file begins with that file's name, as in `orders.txt: line 3: unknown`.
 
