@@ -77,7 +77,7 @@ awk 'BEGIN {
   for (i = 0; i < 500000; i++) printf "n"
   print "]\nflour 100 wheat"
   for (i = 1; i <= 20000; i++) printf "use 1 %x\n", i
-  for (i = 1; i <= 20000; i++) printf "[%x]\nadd 1 a\n", i
+  for (i = 1; i <= 20000; i++) printf "[%x]\nadd 1 w\n", i
 }' | save long
 head -n 1 long | sed 's/^./make 1 1 /; s/.$//' | save orders
 {
@@ -88,6 +88,10 @@ head -n 1 long | sed 's/^./make 1 1 /; s/.$//' | save orders
 [ "$(cat size)" -eq 100000000 ]
 echo 1 | diff - code
 echo 'error: unwritable' | diff - err
+
+# Those sections are numbered in hexadecimal, so one is named a, and the others can't add that.
+sed 's/^add 1 w$/add 1 a/' long > clashing
+expect_failure 'clashing: line 20004: conflict' orders clashing
 
 # 87,000 items in 100 batches. All but the wheat weigh 1.0 g, which only goes round the first ten.
 awk 'BEGIN {
