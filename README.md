@@ -29,9 +29,10 @@ plan a day's bake from several formulas.
     add 850.0 68.0% water
     = flour 1250.0
 
-A failure is one line on standard error, such as `line 3: syntax`. The exit code is 2 for bad
-arguments or input that can't be read, and otherwise 1. [SPEC.md](SPEC.md) has the format and the
-failures, and [NOTES.md](NOTES.md) has the choices that it left open.
+A failure is one line on standard error, such as `line 3: syntax`, except as [Limits](#limits) says.
+The exit code is 2 for bad arguments or input that can't be read, and otherwise 1.
+[SPEC.md](SPEC.md) has the format and the failures, and [NOTES.md](NOTES.md) has the choices that it
+left open.
 
 ## A day's bake
 `bakers day ORDERS FILE...` prints one sheet for all of the day's pieces. Sections of one name in
@@ -101,6 +102,14 @@ goes for comments too. No-break, thin and wide spaces count as plain ones. SPEC.
 Every other character stays as it is, and names are compared byte for byte. So `Water` isn't
 `water`, and other names that look alike, such as an accent typed in two ways, are still different
 ingredients.
+
+## Limits
+- A readable file can be refused as `unreadable`, with a `Limits: denied a read…` line before the
+  error. The program may only read what its arguments name, and that line comes from Stet's check of
+  this. It happens in two cases:
+  - The file's name is relative, and the working folder's path has 4,096 bytes or more. Work in a
+    folder with a shorter path, or give one formula on standard input, as in `bakers 1 < f`.
+  - A link to the file is switched while it's being opened. Run the command again.
 
 ## What's proved
 The proofs cover the steps between reading a file's lines and printing the answer. Cutting a file
@@ -180,7 +189,8 @@ R1, P1 and so on are the rules and promises in SPEC.md.
   formulas that were named. So a file with a mistake gives no weights.
 - It exits with 0 just when nothing failed, including any write. With GRAMS, the whole report has
   then been written. With `day`, it's only tested that the whole sheet has been.
-- If anything fails, it prints one error, and that's all that it ever writes to standard error.
+- The program's own code prints one error if anything fails, and otherwise none. Stet's runtime can
+  write to standard error too, as [Limits](#limits) says.
 - No input makes it panic, as an overflow or a bad index would. That assumes that memory lasts, and
   that the system's own calls don't panic or hang.
 

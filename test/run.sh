@@ -65,6 +65,23 @@ expect_failure 2 'week: error: unreadable' day week loaf
 expect_failure 1 '/dev/zero: error: too-large' day /dev/zero loaf
 expect_failure 1 '/dev/zero: error: too-large' day week/orders loaf /dev/zero
 
+# In a folder whose path is too long for the runtime to check, a file is refused as SPEC.md's Limits
+# say. It can still be given on standard input.
+folder=$(printf '%0200d' 0)
+(
+  for _ in $(seq 21); do mkdir "$folder"; cd -P "$folder"; done
+  printf '[d]\nflour 100 w\n' > f
+  code=0
+  "$PROGRAM" 1 f > out 2> err || code=$?
+  [ "$code" = 2 ]
+  diff /dev/null out
+  printf 'Limits: denied a read\nerror: unreadable\n' > expected
+  sed '1s/ of "f".*//' err | diff expected -
+  "$PROGRAM" 1 < f > out
+  tail -n 1 out | grep -qx '= flour 1.0'
+)
+rm -r "$folder"
+
 if [ -c /dev/full ]; then
   for command in 800 'day week/orders'; do
     code=0
