@@ -1,10 +1,7 @@
 # Notes
 
 ## Open questions about the spec
-- Which batches get an item's spare tenths, when it doesn't divide evenly? The ticket for batches
-  didn't say. For now they go to the earliest, as rule 2 has it (R10). So the first batch can
-  outweigh the last by 0.1 g for each item, as in 60000.1 and 59999.9 g. Taking turns would keep the
-  batches within 0.1 g of each other, but wouldn't be earliest first.
+None.
 
 ## Rules that must always hold
 1. What I weigh for a mix adds up to that mix's weight, to the tenth of a gram.

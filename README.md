@@ -104,6 +104,9 @@ Every other character stays as it is, and names are compared byte for byte. So `
 ingredients.
 
 ## Limits
+- A tiny item can print as 0.0 g, in a mix or in one of its batches, with no warning.
+- A space ends a number, so `add 1 000 water` is 1% of `000 water`.
+- A file that's cut short may still be accepted, since the format has no end mark.
 - A readable file can be refused as `unreadable`, with a `Limits: denied a read…` line before the
   error. The program may only read what its arguments name, and that line comes from Stet's check of
   this. It happens in two cases:
