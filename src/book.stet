@@ -48,11 +48,19 @@ fn has_same_items(one: Section, other: Section) -> Bool {
   true
 }
 
-// `above` holds the items above this one in its section. An `add` inside the section of its own
-// name, such as yesterday's levain, never conflicts with a `use`.
-fn Shelf.conflicts_with(self, item: Item, section_name: Text, above: Set<(Kind, Text)>) -> Bool {
+// An `add` inside the section of its own name, such as yesterday's levain, never conflicts with a
+// `use`.
+fn Shelf.conflicts_with(self, section: Section, at: Int, above: Set<(Kind, Text)>) -> Bool {
+  proved require 0 <= at < section.items.size
+  proved require every kind: Kind, name: Text {
+    above.has((kind, name)) == has_item(section.items[..at], kind, name)
+  }
+
+  claim result == conflicts(@sections, section, at)
+
+  item = section.items[at]
   name = item.name
-  is_outside = name != section_name
+  is_outside = name != section.name
   match item.kind {
     :flour => @items.has((:add, name))
     :add => @items.has((:flour, name))
@@ -81,7 +89,7 @@ fn Shelf.first_clash(self, section: Section) -> BadLine? {
       above.has((kind, name)) == has_item(section.items[..at], kind, name)
     }
 
-    if @conflicts_with(item, section.name, above) {
+    if @conflicts_with(section, at, above) {
       return BadLine { line_number: item.line_number, mistake: :conflict }
     }
 
