@@ -5,6 +5,7 @@ import ./bakery
 import ./model
 import ./model_day
 import ./model_reader
+import ./runs/samples { country, loaf, plain_dough, rye, rye_with_added_levain }
 import ./untidy
 
 fn expect_run(arguments: Str, input: [u8], expected: CommandResult, files: [(Str, [u8])] = []) {
@@ -315,20 +316,20 @@ test "two numbered blends don't become one flour" with scenarios {
   expect_run("1250", input, refused(1, "line 2: syntax"))
 }
 
-const loaf = "[dough]\nflour 100 wheat\n"
-
 test "usage is checked before the file is looked at" with scenarios {
   arguments = each("", "--help", "1 a b", "1.00 none.txt", "-1 none.txt", "1000000.1", "0 ''")
-  expect_run(arguments, loaf, refused(2, "error: usage"))
+  expect_run(arguments, plain_dough, refused(2, "error: usage"))
 }
 
 test "a name that no file has is missing" with scenarios {
   name = each("''", "-", "none/a.txt", "a.txt/b")
-  expect_run("1 {name}", loaf, refused(2, "error: missing"), files: [("a.txt", loaf)])
+  expect_run("1 {name}", plain_dough, refused(2, "error: missing"), files: [("a.txt", plain_dough)])
 }
 
 test "a folder is unreadable" with scenarios {
-  expect_run("1 breads", loaf, refused(2, "error: unreadable"), files: [("breads/a.txt", loaf)])
+  expect_run("1 breads", plain_dough, refused(2, "error: unreadable"), files: [
+    ("breads/a.txt", plain_dough),
+  ])
 }
 
 test "too-large comes before encoding" with scenarios {
@@ -422,38 +423,6 @@ test "a damaged formula gives just what the models do" (position: u8, new_byte: 
 
   expect_run("1000", input, model_result(input, 10_000))
 }
-
-const country = """
-  [country]
-  flour 100 wheat
-  add 70 water
-  add 2 salt
-  use 28 levain
-  [levain]
-  flour 100 rye
-  add 100 water
-  use 50 starter
-  [starter]
-  flour 100 rye
-  add 100 water
-
-  """
-
-const rye = """
-  [rye loaf]
-  flour 100 rye
-  add 48 water
-  add 2 salt
-  use 100 levain
-  [levain]
-  flour 100 rye
-  add 100 water
-  use 50.0 starter
-  [starter]
-  flour 100 rye
-  add 100 water
-
-  """
 
 // Runs `day` on these orders, and on the files in this order.
 fn expect_day(orders_text: [u8], files: [(Str, [u8])], expected: CommandResult) {
@@ -628,17 +597,17 @@ test "day: a missing formula comes before a mistake in the orders" with scenario
 
 test "day: usage is checked before any file is looked at" with scenarios {
   arguments = each("day", "day none.txt", "day ''", "Day a b", "1 day a")
-  expect_run(arguments, loaf, refused(2, "error: usage"))
+  expect_run(arguments, plain_dough, refused(2, "error: usage"))
 }
 
 test "a formula's file may be named day" with scenarios {
-  expect_run("1 day", loaf, refused(1, "error: empty"), files: [("day", "")])
+  expect_run("1 day", plain_dough, refused(1, "error: empty"), files: [("day", "")])
 }
 
 test "day: a failure in a file has its name, and its usual exit code" with scenarios {
   files: List<(Str, [u8])> = [
     ("orders", "make 1 1 dough"),
-    ("loaf", loaf),
+    ("loaf", plain_dough),
     ("folder/a", ""),
     ("my pâte", "# nothing"),
     ("latin", [0xe2]),
@@ -655,7 +624,7 @@ test "day: a failure in a file has its name, and its usual exit code" with scena
     ("bad", 1, "line 2: syntax"),
   )
   arguments = each("day '{name}' loaf", "day orders loaf '{name}'")
-  expect_run(arguments, loaf, refused(exit_code, "{name}: {message}"), files: files)
+  expect_run(arguments, plain_dough, refused(exit_code, "{name}: {message}"), files: files)
 }
 
 test "day: a line break in a file's name doesn't add a line to the failure" with scenarios {
@@ -689,19 +658,8 @@ test "day: too-small doesn't apply" with scenarios {
     = total 0.1
 
     """
-  expect_day("make 1 0.1 dough", [("a", "{loaf}add 200 water")], CommandResult { stdout })
+  expect_day("make 1 0.1 dough", [("a", "{plain_dough}add 200 water")], CommandResult { stdout })
 }
-
-const levain_loaf = """
-  [dough]
-  flour 100 wheat
-  add 60 water
-  use 50 levain
-  [levain]
-  flour 100 rye
-  add 100 water
-
-  """
 
 test "batches: a dough in two" with scenarios {
   orders_text = "make 60 1050 dough\nbatches 2 dough\n"
@@ -730,7 +688,7 @@ test "batches: a dough in two" with scenarios {
     = total 63000.0
 
     """
-  expect_day(orders_text, [("loaf.txt", levain_loaf)], CommandResult { stdout })
+  expect_day(orders_text, [("loaf.txt", loaf)], CommandResult { stdout })
 }
 
 test "batches: they come after a mix's pieces, uses and loss" with scenarios {
@@ -804,9 +762,7 @@ test "batches: they come after a mix's pieces, uses and loss" with scenarios {
     = total 8590.0
 
     """
-  expect_day(orders_text, [("loaf.txt", levain_loaf), ("rye.txt", dark_rye)], CommandResult {
-    stdout,
-  })
+  expect_day(orders_text, [("loaf.txt", loaf), ("rye.txt", dark_rye)], CommandResult { stdout })
 }
 
 test "batches: one is printed, and a mix that isn't made has none" with scenarios {
@@ -825,7 +781,7 @@ test "batches: one is printed, and a mix that isn't made has none" with scenario
     = total 200.1
 
     """
-  expect_day(orders_text, [("loaf.txt", levain_loaf)], CommandResult { stdout })
+  expect_day(orders_text, [("loaf.txt", loaf)], CommandResult { stdout })
 }
 
 test "batches: spare tenths go to the earliest, and none is lost" with scenarios {
@@ -849,37 +805,35 @@ test "batches: spare tenths go to the earliest, and none is lost" with scenarios
     = total 200.3
 
     """
-  expect_day("make 1 200.3 levain\nbatches 3 levain", [("loaf.txt", levain_loaf)], CommandResult {
+  expect_day("make 1 200.3 levain\nbatches 3 levain", [("loaf.txt", loaf)], CommandResult {
     stdout,
   })
 }
 
 test "batches: range comes before an unknown name" with scenarios {
   orders_text = "make 2 1050 dough\nbatches 101 brioche\n"
-  expect_day(orders_text, [("loaf.txt", levain_loaf)], refused(1, "orders.txt: line 2: range"))
+  expect_day(orders_text, [("loaf.txt", loaf)], refused(1, "orders.txt: line 2: range"))
 }
 
 test "batches: an ingredient is unknown" with scenarios {
   orders_text = "batches 2 wheat\nbatches 2.0 dough\n"
-  expect_day(orders_text, [("loaf.txt", levain_loaf)], refused(1, "orders.txt: line 1: unknown"))
+  expect_day(orders_text, [("loaf.txt", loaf)], refused(1, "orders.txt: line 1: unknown"))
 }
 
 test "batches: a second line is a duplicate, even if the mix isn't made" with scenarios {
   orders_text = "make 1 200 levain\nbatches 2 dough\nloss 1 dough\nbatches 2 dough\n"
-  expect_day(orders_text, [("loaf.txt", levain_loaf)], refused(1, "orders.txt: line 4: duplicate"))
+  expect_day(orders_text, [("loaf.txt", loaf)], refused(1, "orders.txt: line 4: duplicate"))
 }
 
 test "batches: too-heavy goes by the whole mix" with scenarios {
   orders_text = "make 1000 1050 dough\nbatches 20 dough\n"
-  expect_day(orders_text, [("loaf.txt", levain_loaf)], refused(1, "error: too-heavy"))
+  expect_day(orders_text, [("loaf.txt", loaf)], refused(1, "error: too-heavy"))
 }
-
-const rye_with_added_levain = "[rye]\nflour 100 rye\nadd 80 water\nadd 20 levain\n"
 
 test "day: an add of a levain that an earlier file uses" with scenarios {
   expect_day(
     "make 2 1050 dough\nmake 10 1000 rye\n",
-    [("loaf.txt", levain_loaf), ("rye.txt", rye_with_added_levain)],
+    [("loaf.txt", loaf), ("rye.txt", rye_with_added_levain)],
     refused(1, "rye.txt: line 4: conflict"),
   )
 }
@@ -887,7 +841,7 @@ test "day: an add of a levain that an earlier file uses" with scenarios {
 test "day: a use of a levain that an earlier file adds, even if that isn't ordered" with scenarios {
   expect_day(
     "make 2 1050 dough\n",
-    [("rye.txt", rye_with_added_levain), ("loaf.txt", levain_loaf)],
+    [("rye.txt", rye_with_added_levain), ("loaf.txt", loaf)],
     refused(1, "loaf.txt: line 4: conflict"),
   )
 }
@@ -925,7 +879,7 @@ test "a dough that both adds and uses levain can be scaled, but not put in a day
 
 test "day: an order for a numbered dough doesn't go to the plain one" with scenarios {
   orders_text = " #1 oven\nmake 2 1050 dough\nmake 4 1050 dough#2\n"
-  expect_day(orders_text, [("loaf.txt", levain_loaf)], refused(1, "orders.txt: line 3: syntax"))
+  expect_day(orders_text, [("loaf.txt", loaf)], refused(1, "orders.txt: line 3: syntax"))
 }
 
 test "day: the fractions, numbers in comments and shared names that are allowed" with scenarios {
