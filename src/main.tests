@@ -8,14 +8,57 @@ import ./model_reader
 import ./runs/samples { country, loaf, plain_dough, rye, rye_with_added_levain }
 import ./untidy
 
-fn expect_run(arguments: Str, input: [u8], expected: CommandResult, files: [(Str, [u8])] = []) {
+// Each run has a new machine, with just these files on it.
+fn run_bakers(arguments: Str, input: [u8], files: [(Str, [u8])] = []) -> CommandResult {
+  var outcome: CommandResult? = none
   scenarios.run(main, autostart: false, files: files, () => {
-    expect run_command(arguments, input: input) == expected
+    outcome = run_command(arguments, input: input)
   })
+
+  outcome else panic("the command was run")
+}
+
+// Runs `day` on these orders, which are in orders.txt, and on the named formulas in this order.
+fn run_day(orders_text: [u8], files: [(Text, Text)]) -> CommandResult {
+  names = files.map(file => file.0).join(" ")
+  formulas = files.map(file => (file.0[..], file.1.bytes))
+  run_bakers("day orders.txt {names}", "", [("orders.txt", orders_text)] + formulas)
 }
 
 fn refused(exit_code: Int, message: Str) -> CommandResult {
   CommandResult { exit_code, stderr: "{message}\n" }
+}
+
+fn expect_run(arguments: Str, input: [u8], expected: CommandResult, files: [(Str, [u8])] = []) {
+  expect run_bakers(arguments, input, files) == expected
+}
+
+fn expect_day(orders_text: [u8], files: [(Text, Text)], expected: CommandResult) {
+  expect run_day(orders_text, files) == expected
+}
+
+// What the model says of scaling a valid formula to a weight in tenths of a gram.
+fn model_report(sections: [model.Section], tenths: Int) -> CommandResult {
+  stdout = model.output(sections, tenths) else return refused(1, "error: too-small")
+  CommandResult { stdout }
+}
+
+// Scales any input that isn't too large, and expects just what the models say.
+fn expect_model_run(input: [u8], tenths: Int) {
+  expected = model_report(model_reader.read(input), tenths) catch refusal {
+    refused(1, refusal.message)
+  }
+
+  expect_run(model.one_decimal(tenths), input, expected)
+}
+
+// Does the same for a day.
+fn expect_model_day(orders_text: [u8], files: [(Text, Text)]) {
+  expected = CommandResult { stdout: model_day.sheet(orders_text, files) } catch refusal {
+    refused(1, refusal.message)
+  }
+
+  expect_day(orders_text, files, expected)
 }
 
 test "example: a plain dough, from a file" with scenarios {
@@ -356,12 +399,7 @@ type DoughTenths = Int where 1 <= it <= 10_000_000
 test "the whole output matches the model's" (steps: List<model.Step>, tenths: DoughTenths)
     with scenarios {
   sections = model.build(steps)
-  expected = match model.output(sections, tenths) {
-    some(stdout) => CommandResult { stdout }
-    none => refused(1, "error: too-small")
-  }
-
-  expect_run(model.one_decimal(tenths), model.source(sections), expected)
+  expect_run(model.one_decimal(tenths), model.source(sections), model_report(sections, tenths))
 }
 
 // Reads a printed number, such as 12.5 or 12.5%, in tenths.
@@ -373,35 +411,20 @@ test "P4: the printed weights total GRAMS, and the flours 100.0%" (
   steps: List<model.Step>,
   tenths: DoughTenths,
 ) with scenarios {
-  scenarios.run(main, autostart: false, () => {
-    outcome = run_command(model.one_decimal(tenths), input: model.source(model.build(steps)))
-    if outcome == refused(1, "error: too-small") { return }
+  outcome = run_bakers(model.one_decimal(tenths), model.source(model.build(steps)))
+  if outcome == refused(1, "error: too-small") { return }
 
-    (_, some(table_text)) = outcome.stdout.cut_text("= overall\n") else panic("it was accepted")
-    rows = table_text.lines().map(line => line.words().list()).filter(row => row[0] != "=")
-    expect rows.sum(row => tenths_in(row[1])) == tenths
-    expect rows.filter(row => row[0] == "flour").sum(row => tenths_in(row[2])) == 1000
-  })
-}
-
-// What the models say of a run on any input that isn't too large.
-fn model_result(input: [u8], tenths: Int) -> CommandResult {
-  sections = model_reader.read(input) catch refusal { return refused(1, refusal.message) }
-  stdout = model.output(sections, tenths) else return refused(1, "error: too-small")
-  CommandResult { stdout }
+  (_, some(table_text)) = outcome.stdout.cut_text("= overall\n") else panic("it was accepted")
+  rows = table_text.lines().map(line => line.words().list()).filter(row => row[0] != "=")
+  expect rows.sum(row => tenths_in(row[1])) == tenths
+  expect rows.filter(row => row[0] == "flour").sum(row => tenths_in(row[2])) == 1000
 }
 
 test "a formula's layout doesn't change its output" (steps: List<model.Step>, style: untidy.Style)
     with scenarios {
   sections = model.build(steps)
-  stdout = model.output(sections, 10_000_000)
-  expected = if stdout is some(text) {
-    CommandResult { stdout: text }
-  } else {
-    refused(1, "error: too-small")
-  }
-
-  expect_run("1000000", untidy.in_style(model.source(sections), style), expected)
+  input = untidy.in_style(model.source(sections), style)
+  expect_run("1000000", input, model_report(sections, 10_000_000))
 }
 
 test "a formula with slips, in any layout, gives just what the models do" (
@@ -411,23 +434,13 @@ test "a formula with slips, in any layout, gives just what the models do" (
   tenths: DoughTenths,
 ) with scenarios {
   input = untidy.in_style(untidy.with_slips(model.source(model.build(steps)), slips), style)
-  expect_run(model.one_decimal(tenths), input, model_result(input, tenths))
+  expect_model_run(input, tenths)
 }
 
-// Changes one byte of a valid formula, or cuts it short there.
 test "a damaged formula gives just what the models do" (position: u8, new_byte: u8?)
     with scenarios {
-  var input = copy "[a]\r\nflour 100 é\nuse 2.5 b # c\n\n[b]\nadd 1 w\nuse 1 c\n[c]\nadd 1 a".bytes
-  index = Int(position) % input.size
-  if new_byte is some(byte) { input[index] = byte } else { input.truncate(index) }
-
-  expect_run("1000", input, model_result(input, 10_000))
-}
-
-// Runs `day` on these orders, and on the files in this order.
-fn expect_day(orders_text: [u8], files: [(Str, [u8])], expected: CommandResult) {
-  names = files.map(((name, _)) => name).join(" ")
-  expect_run("day orders.txt {names}", "", expected, files: [("orders.txt", orders_text)] + files)
+  valid = "[a]\r\nflour 100 é\nuse 2.5 b # c\n\n[b]\nadd 1 w\nuse 1 c\n[c]\nadd 1 a"
+  expect_model_run(untidy.damaged(valid, position, new_byte), 10_000)
 }
 
 test "day: two doughs that share a levain" with scenarios {
@@ -635,15 +648,14 @@ test "day: a line break in a file's name doesn't add a line to the failure" with
 }
 
 test "day: each formula is checked by itself, before any are compared" with scenarios {
+  unlike = "[levain]\nflour 100 water"
   lone = "[a]\nflour 100 rye\nuse 1 starter"
-  files: List<(Str, [u8])> = [
-    ("1", country),
-    ("2", "[levain]\nflour 100 water"),
-    ("3", lone),
-    ("4", "?"),
-  ]
-  expect_day("?", files, refused(1, "3: line 3: unknown"))
-  expect_run("day none 1 2", "", refused(1, "2: line 1: differs"), files: files)
+  expect_day(
+    "?",
+    [("1", country), ("2", unlike), ("3", lone), ("4", "?")],
+    refused(1, "3: line 3: unknown"),
+  )
+  expect_run("day none 1 2", "", refused(1, "2: line 1: differs"), [("1", country), ("2", unlike)])
 }
 
 test "day: too-small doesn't apply" with scenarios {
@@ -922,15 +934,6 @@ test "day: the fractions, numbers in comments and shared names that are allowed"
   expect_day(orders_text, [("tray.txt", tray), ("olive.txt", olive)], CommandResult { stdout })
 }
 
-// Runs `day` on files that a test has made.
-fn expect_model_day(orders_text: [u8], files: [(Text, Text)]) {
-  expected = CommandResult { stdout: model_day.sheet(orders_text, files) } catch refusal {
-    refused(1, refusal.message)
-  }
-
-  expect_day(orders_text, files.map(file => (file.0[..], file.1.bytes)), expected)
-}
-
 test "day: the whole sheet matches the model's, in any layout" (
   bake: bakery.Day,
   style: untidy.Style,
@@ -982,54 +985,42 @@ test "P8: files that may both add and use a section give just what the model doe
   expect_model_day(bake.order_lines().join("\n"), bake.careless_files())
 }
 
-// Changes one byte of valid orders, or cuts them short there.
 test "day: damaged orders give just what the model does" (position: u8, new_byte: u8?)
     with scenarios {
-  var input =
-    copy "loss 2.5 levain\r\nmake 10 90.5 rye loaf # é\n\nmake 1 2 starter\nbatches 10 levain".bytes
-  index = Int(position) % input.size
-  if new_byte is some(byte) { input[index] = byte } else { input.truncate(index) }
-
-  expect_model_day(input, [("country.txt", country), ("rye.txt", rye)])
-}
-
-fn run_day(order_lines: [Text], files: [(Text, Text)]) -> CommandResult {
-  scenarios.write_file("orders.txt", order_lines.join("\n"))
-  for (name, text) in files { scenarios.write_file(name, text) }
-  run_command("day orders.txt {files.map(((name, _)) => name).join(" ")}")
+  valid = "loss 2.5 levain\r\nmake 10 90.5 rye loaf # é\n\nmake 1 2 starter\nbatches 10 levain"
+  orders_text = untidy.damaged(valid, position, new_byte)
+  expect_model_day(orders_text, [("country.txt", country), ("rye.txt", rye)])
 }
 
 test "P5: as printed, each mix goes just where it says, and the total is the pieces and losses" (
   bake: bakery.Day,
 ) with scenarios {
-  scenarios.run(main, autostart: false, () => {
-    outcome = run_day(bake.order_lines(), bake.files())
-    if outcome == refused(1, "error: too-heavy") { return }
+  outcome = run_day(bake.order_lines().join("\n"), bake.files())
+  if outcome == refused(1, "error: too-heavy") { return }
 
-    (mixes_text, some(rows_text)) =
-      outcome.stdout.cut_text("= ingredients\n") else panic("it was accepted")
-    var total = 0
-    for mix_text in mixes_text.split('[').list()[1..] {
-      (whole_text, _) = mix_text.cut_text("= batch ")
-      lines = whole_text.lines().map(line => line.words().list())
-      var items = 0, passed_on = 0, taken_out = 0
-      for words in lines[1..] {
-        match words {
-          ["=", "make", count, grams] => taken_out += tenths_in(count) * tenths_in(grams)
-          ["=", "loss", grams] => taken_out += tenths_in(grams)
-          ["=", "into", grams, _] => passed_on += tenths_in(grams)
-          else => items += tenths_in(words[1])
-        }
+  (mixes_text, some(rows_text)) =
+    outcome.stdout.cut_text("= ingredients\n") else panic("it was accepted")
+  var total = 0
+  for mix_text in mixes_text.split('[').list()[1..] {
+    (whole_text, _) = mix_text.cut_text("= batch ")
+    lines = whole_text.lines().map(line => line.words().list())
+    var items = 0, passed_on = 0, taken_out = 0
+    for words in lines[1..] {
+      match words {
+        ["=", "make", count, grams] => taken_out += tenths_in(count) * tenths_in(grams)
+        ["=", "loss", grams] => taken_out += tenths_in(grams)
+        ["=", "into", grams, _] => passed_on += tenths_in(grams)
+        else => items += tenths_in(words[1])
       }
-
-      expect items == tenths_in(lines[0][1]) and items == passed_on + taken_out
-      total += taken_out
     }
 
-    rows = rows_text.lines().map(line => line.words().list())
-    expect rows[..rows.size - 1].sum(row => tenths_in(row[1])) == total
-    expect tenths_in(rows[rows.size - 1][2]) == total
-  })
+    expect items == tenths_in(lines[0][1]) and items == passed_on + taken_out
+    total += taken_out
+  }
+
+  rows = rows_text.lines().map(line => line.words().list())
+  expect rows[..rows.size - 1].sum(row => tenths_in(row[1])) == total
+  expect tenths_in(rows[rows.size - 1][2]) == total
 }
 
 // Each printed line under its heading, in an order that doesn't depend on the sheet's.
@@ -1050,13 +1041,11 @@ fn sorted_lines(outcome: CommandResult) -> List<Text> {
 
 test "P6: reordering the files or the orders never changes a weight" (bake: bakery.Day, seed: u64)
     with scenarios {
-  scenarios.run(main, autostart: false, () => {
-    var order_lines = bake.order_lines(), files = bake.files(), rng = random.new(seed)
-    expected = sorted_lines(run_day(order_lines, files))
-    rng.shuffle(edit order_lines)
-    rng.shuffle(edit files)
-    expect sorted_lines(run_day(order_lines, files)) == expected
-  })
+  var order_lines = bake.order_lines(), files = bake.files(), rng = random.new(seed)
+  expected = sorted_lines(run_day(order_lines.join("\n"), files))
+  rng.shuffle(edit order_lines)
+  rng.shuffle(edit files)
+  expect sorted_lines(run_day(order_lines.join("\n"), files)) == expected
 }
 
 // A batch's lines run up to the next mix, or to the ingredients.
@@ -1072,12 +1061,11 @@ fn without_batches(stdout: Str) -> Text {
 }
 
 test "P7: a batches line only adds its batches to the sheet" (bake: bakery.Day) with scenarios {
-  scenarios.run(main, autostart: false, () => {
-    order_lines = bake.order_lines()
-    divided = run_day(order_lines, bake.files())
-    whole = run_day(order_lines.filter(line => not line.starts_with("batches ")), bake.files())
-    expect CommandResult { ..divided, stdout: without_batches(divided.stdout) } == whole
-  })
+  order_lines = bake.order_lines()
+  divided = run_day(order_lines.join("\n"), bake.files())
+  other_lines = order_lines.filter(line => not line.starts_with("batches "))
+  whole = run_day(other_lines.join("\n"), bake.files())
+  expect CommandResult { ..divided, stdout: without_batches(divided.stdout) } == whole
 }
 
 // The weights of the items that come after a heading.
@@ -1090,22 +1078,20 @@ fn item_tenths(text: Str) -> List<Int> {
 test "batches: as printed, each adds up, and together they share out every item evenly" (
   bake: bakery.Day,
 ) with scenarios {
-  scenarios.run(main, autostart: false, () => {
-    outcome = run_day(bake.order_lines(), bake.files())
-    if outcome == refused(1, "error: too-heavy") { return }
+  outcome = run_day(bake.order_lines().join("\n"), bake.files())
+  if outcome == refused(1, "error: too-heavy") { return }
 
-    (mixes_text, some(_)) = outcome.stdout.cut_text("= ingredients\n") else panic("it was accepted")
-    for mix_text in mixes_text.split('[').list()[1..] {
-      (whole_text, some(batches_text)) = mix_text.cut_text("= batch ") else continue
-      batch_texts = batches_text.split_text("= batch ").map(text => Text(text))
-      batches = batch_texts.map(text => item_tenths(text))
-      for i, text in batch_texts { expect batches[i].sum() == tenths_in(text.words().list()[1]) }
+  (mixes_text, some(_)) = outcome.stdout.cut_text("= ingredients\n") else panic("it was accepted")
+  for mix_text in mixes_text.split('[').list()[1..] {
+    (whole_text, some(batches_text)) = mix_text.cut_text("= batch ") else continue
+    batch_texts = batches_text.split_text("= batch ").map(text => Text(text))
+    batches = batch_texts.map(text => item_tenths(text))
+    for i, text in batch_texts { expect batches[i].sum() == tenths_in(text.words().list()[1]) }
 
-      for i, whole in item_tenths(whole_text) {
-        parts = batches.map(batch => batch[i])
-        expect parts.sum() == whole
-        expect parts.all(part => (part * parts.size - whole).abs() < parts.size)
-      }
+    for i, whole in item_tenths(whole_text) {
+      parts = batches.map(batch => batch[i])
+      expect parts.sum() == whole
+      expect parts.all(part => (part * parts.size - whole).abs() < parts.size)
     }
-  })
+  }
 }

@@ -100,6 +100,14 @@ pub fn with_slips(source: Str, slips: [Slip]) -> Text {
   lines.join("\n")
 }
 
+// Changes one byte, or cuts the text short there if there's no new byte. The position wraps around.
+pub fn damaged(text: Str, position: u8, new_byte: u8?) -> List<u8> {
+  var bytes = copy text.bytes
+  index = Int(position) % bytes.size
+  if new_byte is some(byte) { bytes[index] = byte } else { bytes.truncate(index) }
+  bytes
+}
+
 // Rewrites a percentage that has three decimals.
 fn respell(word: Str, zeros: Zeros) -> Text {
   if word.size < 5 or word[word.size - 4] != '.' { return word }
