@@ -5,6 +5,7 @@ import ./bakery
 import ./model
 import ./model_day
 import ./model_reader
+import ./runs/printed { tenths_in }
 import ./runs/samples { country, loaf, plain_dough, rye, rye_with_added_levain }
 import ./untidy
 
@@ -400,11 +401,6 @@ test "the whole output matches the model's" (steps: List<model.Step>, tenths: Do
     with scenarios {
   sections = model.build(steps)
   expect_run(model.one_decimal(tenths), model.source(sections), model_report(sections, tenths))
-}
-
-// Reads a printed number, such as 12.5 or 12.5%, in tenths.
-fn tenths_in(word: Str) -> Int {
-  word.trim_suffix("%").replace(".", "").to_int() else panic("a number was printed")
 }
 
 test "P4: the printed weights total GRAMS, and the flours 100.0%" (
@@ -998,45 +994,41 @@ test "P5: as printed, each mix goes just where it says, and the total is the pie
   outcome = run_day(bake.order_lines().join("\n"), bake.files())
   if outcome == refused(1, "error: too-heavy") { return }
 
-  (mixes_text, some(rows_text)) =
-    outcome.stdout.cut_text("= ingredients\n") else panic("it was accepted")
+  sheet = printed.read_sheet(outcome.stdout) else panic("it was accepted")
   var total = 0
-  for mix_text in mixes_text.split('[').list()[1..] {
-    (whole_text, _) = mix_text.cut_text("= batch ")
-    lines = whole_text.lines().map(line => line.words().list())
-    var items = 0, passed_on = 0, taken_out = 0
-    for words in lines[1..] {
+  for mix in sheet.mixes {
+    var passed_on = 0, taken_out = 0
+    for words in mix.whole.remarks() {
       match words {
-        ["=", "make", count, grams] => taken_out += tenths_in(count) * tenths_in(grams)
-        ["=", "loss", grams] => taken_out += tenths_in(grams)
-        ["=", "into", grams, _] => passed_on += tenths_in(grams)
-        else => items += tenths_in(words[1])
+        ["make", count, grams] => taken_out += tenths_in(count) * tenths_in(grams)
+        ["loss", grams] => taken_out += tenths_in(grams)
+        ["into", grams, _] => passed_on += tenths_in(grams)
+        else => panic("a mix has no other kind of line")
       }
     }
 
-    expect items == tenths_in(lines[0][1]) and items == passed_on + taken_out
+    items = mix.whole.item_tenths().sum()
+    expect items == mix.whole.tenths() and items == passed_on + taken_out
     total += taken_out
   }
 
-  rows = rows_text.lines().map(line => line.words().list())
-  expect rows[..rows.size - 1].sum(row => tenths_in(row[1])) == total
-  expect tenths_in(rows[rows.size - 1][2]) == total
+  expect sheet.ingredients.item_tenths().sum() == total
+  expect sheet.ingredients.remarks().size == 1
+  expect sheet.ingredients.lines.last() == "= total {model.one_decimal(total)}"
 }
 
-// Each printed line under its heading, in an order that doesn't depend on the sheet's.
+// Each printed line under its headings, in an order that doesn't depend on the sheet's.
 fn sorted_lines(outcome: CommandResult) -> List<Text> {
-  var lines: List<Text> = [outcome.stderr], heading = "", batch = ""
-  for line in outcome.stdout.lines() {
-    if line.starts_with("[") or line == "= ingredients" {
-      heading = line
-      batch = ""
+  var lines: List<Text> = [outcome.stderr]
+  sheet = printed.read_sheet(outcome.stdout) else return lines
+  for mix in sheet.mixes {
+    for block in [mix.whole] + mix.batches {
+      place = "{mix.whole.heading} {block.heading}"
+      lines += [place] + block.lines.map(line => "{place}: {line}")
     }
-
-    if line.starts_with("= batch ") { batch = line }
-    lines.push("{heading} {batch}: {line}")
   }
 
-  lines.sorted()
+  (lines + sheet.ingredients.lines).sorted()
 }
 
 test "P6: reordering the files or the orders never changes a weight" (bake: bakery.Day, seed: u64)
@@ -1048,16 +1040,9 @@ test "P6: reordering the files or the orders never changes a weight" (bake: bake
   expect sorted_lines(run_day(order_lines.join("\n"), files)) == expected
 }
 
-// A batch's lines run up to the next mix, or to the ingredients.
 fn without_batches(stdout: Str) -> Text {
-  var text = "", is_in_batch = false
-  for line in stdout.lines() {
-    if line.starts_with("[") or line == "= ingredients" { is_in_batch = false }
-    if line.starts_with("= batch ") { is_in_batch = true }
-    if not is_in_batch { text.add("{line}\n") }
-  }
-
-  text
+  sheet = printed.read_sheet(stdout) else return stdout
+  sheet.mixes.map(mix => mix.whole.text()).join("") + sheet.ingredients.text()
 }
 
 test "P7: a batches line only adds its batches to the sheet" (bake: bakery.Day) with scenarios {
@@ -1068,27 +1053,19 @@ test "P7: a batches line only adds its batches to the sheet" (bake: bakery.Day) 
   expect CommandResult { ..divided, stdout: without_batches(divided.stdout) } == whole
 }
 
-// The weights of the items that come after a heading.
-fn item_tenths(text: Str) -> List<Int> {
-  text.lines()[1..]
-    .filter(line => not line.starts_with("="))
-    .map(line => tenths_in(line.words().list()[1]))
-}
-
 test "batches: as printed, each adds up, and together they share out every item evenly" (
   bake: bakery.Day,
 ) with scenarios {
   outcome = run_day(bake.order_lines().join("\n"), bake.files())
   if outcome == refused(1, "error: too-heavy") { return }
 
-  (mixes_text, some(_)) = outcome.stdout.cut_text("= ingredients\n") else panic("it was accepted")
-  for mix_text in mixes_text.split('[').list()[1..] {
-    (whole_text, some(batches_text)) = mix_text.cut_text("= batch ") else continue
-    batch_texts = batches_text.split_text("= batch ").map(text => Text(text))
-    batches = batch_texts.map(text => item_tenths(text))
-    for i, text in batch_texts { expect batches[i].sum() == tenths_in(text.words().list()[1]) }
+  sheet = printed.read_sheet(outcome.stdout) else panic("it was accepted")
+  for mix in sheet.mixes {
+    if mix.batches.is_empty() { continue }
+    batches = mix.batches.map(batch => batch.item_tenths())
+    for i, batch in mix.batches { expect batches[i].sum() == batch.tenths() }
 
-    for i, whole in item_tenths(whole_text) {
+    for i, whole in mix.whole.item_tenths() {
       parts = batches.map(batch => batch[i])
       expect parts.sum() == whole
       expect parts.all(part => (part * parts.size - whole).abs() < parts.size)
