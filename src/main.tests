@@ -1,4 +1,5 @@
-// These tests run the real main on a simulated machine.
+// Helpers that run the real main on a simulated machine. The tests that use them are in runs/, in a
+// file for each subject.
 import random
 import server/scenarios { CommandResult, run_command }
 import ./bakery
@@ -10,7 +11,7 @@ import ./runs/samples { country, loaf, plain_dough, rye, rye_with_added_levain }
 import ./untidy
 
 // Each run has a new machine, with just these files on it.
-fn run_bakers(arguments: Str, input: [u8], files: [(Str, [u8])] = []) -> CommandResult {
+pub fn run_bakers(arguments: Str, input: [u8], files: [(Str, [u8])] = []) -> CommandResult {
   var outcome: CommandResult? = none
   scenarios.run(main, autostart: false, files: files, () => {
     outcome = run_command(arguments, input: input)
@@ -20,32 +21,34 @@ fn run_bakers(arguments: Str, input: [u8], files: [(Str, [u8])] = []) -> Command
 }
 
 // Runs `day` on these orders, which are in orders.txt, and on the named formulas in this order.
-fn run_day(orders_text: [u8], files: [(Text, Text)]) -> CommandResult {
+pub fn run_day(orders_text: [u8], files: [(Text, Text)]) -> CommandResult {
   names = files.map(file => file.0).join(" ")
   formulas = files.map(file => (file.0[..], file.1.bytes))
   run_bakers("day orders.txt {names}", "", [("orders.txt", orders_text)] + formulas)
 }
 
-fn refused(exit_code: Int, message: Str) -> CommandResult {
+pub fn refused(exit_code: Int, message: Str) -> CommandResult {
   CommandResult { exit_code, stderr: "{message}\n" }
 }
 
-fn expect_run(arguments: Str, input: [u8], expected: CommandResult, files: [(Str, [u8])] = []) {
+pub fn expect_run(arguments: Str, input: [u8], expected: CommandResult, files: [(Str, [u8])] = []) {
   expect run_bakers(arguments, input, files) == expected
 }
 
-fn expect_day(orders_text: [u8], files: [(Text, Text)], expected: CommandResult) {
+pub fn expect_day(orders_text: [u8], files: [(Text, Text)], expected: CommandResult) {
   expect run_day(orders_text, files) == expected
 }
 
+pub type DoughTenths = Int where 1 <= it <= 10_000_000
+
 // What the model says of scaling a valid formula to a weight in tenths of a gram.
-fn model_report(sections: [model.Section], tenths: Int) -> CommandResult {
+pub fn model_report(sections: [model.Section], tenths: Int) -> CommandResult {
   stdout = model.output(sections, tenths) else return refused(1, "error: too-small")
   CommandResult { stdout }
 }
 
 // Scales any input that isn't too large, and expects just what the models say.
-fn expect_model_run(input: [u8], tenths: Int) {
+pub fn expect_model_run(input: [u8], tenths: Int) {
   expected = model_report(model_reader.read(input), tenths) catch refusal {
     refused(1, refusal.message)
   }
@@ -54,118 +57,12 @@ fn expect_model_run(input: [u8], tenths: Int) {
 }
 
 // Does the same for a day.
-fn expect_model_day(orders_text: [u8], files: [(Text, Text)]) {
+pub fn expect_model_day(orders_text: [u8], files: [(Text, Text)]) {
   expected = CommandResult { stdout: model_day.sheet(orders_text, files) } catch refusal {
     refused(1, refusal.message)
   }
 
   expect_day(orders_text, files, expected)
-}
-
-test "example: a plain dough, from a file" with scenarios {
-  input = "[dough]\nflour 100 wheat\nadd 70 water\nadd 2 salt\n"
-  stdout = """
-    [dough] 1720.0
-    flour 1000.0 wheat
-    add 700.0 water
-    add 20.0 salt
-    = overall
-    flour 1000.0 100.0% wheat
-    add 700.0 70.0% water
-    add 20.0 2.0% salt
-    = flour 1000.0
-
-    """
-  expect_run("1720 a.txt", "", CommandResult { stdout }, files: [("a.txt", input)])
-}
-
-test "example: nested preferments" with scenarios {
-  input = """
-    [dough]
-    flour 100 wheat
-    add 60 water
-    use 50 levain
-    [levain]
-    flour 100 rye
-    add 100 water
-    use 50 starter
-    [starter]
-    flour 100 rye
-    add 100 water
-
-    """
-  stdout = """
-    [dough] 2100.0
-    flour 1000.0 wheat
-    add 600.0 water
-    use 500.0 levain
-    [levain] 500.0
-    flour 200.0 rye
-    add 200.0 water
-    use 100.0 starter
-    [starter] 100.0
-    flour 50.0 rye
-    add 50.0 water
-    = overall
-    flour 1000.0 80.0% wheat
-    flour 250.0 20.0% rye
-    add 850.0 68.0% water
-    = flour 1250.0
-
-    """
-  expect_run("2100", input, CommandResult { stdout })
-}
-
-test "example: tied remainders" with scenarios {
-  input = "[batter]\nflour 100 wheat\nadd 100 water\nadd 100 milk\n"
-  stdout = """
-    [batter] 100.0
-    flour 33.4 wheat
-    add 33.3 water
-    add 33.3 milk
-    = overall
-    flour 33.4 100.0% wheat
-    add 33.3 99.7% water
-    add 33.3 99.7% milk
-    = flour 33.4
-
-    """
-  expect_run("100", input, CommandResult { stdout })
-}
-
-test "example: a starter that two mixes use" with scenarios {
-  input = """
-    [dough]
-    flour 100 wheat
-    use 20 levain
-    use 10 starter
-    [levain]
-    flour 100 wheat
-    use 100 starter
-    [starter]
-    flour 100 rye
-    add 100 water
-
-    """
-  stdout = """
-    [dough] 1300.0
-    flour 1000.0 wheat
-    use 200.0 levain
-    use 100.0 starter
-    [levain] 200.0
-    flour 100.0 wheat
-    use 100.0 starter
-    [starter] 200.0
-    flour 100.0 rye
-    add 100.0 water
-    = overall
-    flour 1100.0 91.7% wheat
-    flour 100.0 8.3% rye
-    add 100.0 8.3% water
-    = flour 1200.0
-
-    """
-  expect_run("1300", input, CommandResult { stdout })
 }
 
 test "example: comments, CRLF and a soaker without flour" with scenarios {
@@ -185,46 +82,6 @@ test "example: comments, CRLF and a soaker without flour" with scenarios {
 
     """
   expect_run("500.0", input, CommandResult { stdout })
-}
-
-test "example: flours that miss 100" with scenarios {
-  input = "[dough]\nflour 80 wheat\nflour 19.999 rye\n"
-  expect_run("1000", input, refused(1, "line 1: flour-total"))
-}
-
-test "example: a cycle" with scenarios {
-  input = """
-    [dough]
-    flour 100 wheat
-    use 20 levain
-    [levain]
-    flour 100 rye
-    use 10 dough
-
-    """
-  expect_run("1000", input, refused(1, "line 6: unknown"))
-}
-
-test "example: rye as both a flour and an add" with scenarios {
-  input = """
-    [dough]
-    flour 100 rye
-    use 20 scald
-    [scald]
-    add 100 rye
-
-    """
-  expect_run("1000", input, refused(1, "line 5: conflict"))
-}
-
-test "example: a percent sign" with scenarios {
-  input = "# loaf\n[dough]\nflour 100% wheat\n"
-  expect_run("1000", input, refused(1, "line 3: syntax"))
-}
-
-test "example: a dough too small to hold any flour" with scenarios {
-  input = "[dough]\nflour 100 wheat\nadd 200 water\n"
-  expect_run("0.1", input, refused(1, "error: too-small"))
 }
 
 test "example: a file that doesn't exist" with scenarios {
@@ -391,52 +248,11 @@ test "the size limit counts a space's bytes as they were given" with scenarios {
   expect_run("1", "\u{3000}{padding}#", refused(1, "error: too-large"))
 }
 
-test "no input is an empty formula" with scenarios {
-  expect_run("1", "", refused(1, "error: empty"))
-}
-
-type DoughTenths = Int where 1 <= it <= 10_000_000
-
-test "the whole output matches the model's" (steps: List<model.Step>, tenths: DoughTenths)
-    with scenarios {
-  sections = model.build(steps)
-  expect_run(model.one_decimal(tenths), model.source(sections), model_report(sections, tenths))
-}
-
-test "P4: the printed weights total GRAMS, and the flours 100.0%" (
-  steps: List<model.Step>,
-  tenths: DoughTenths,
-) with scenarios {
-  outcome = run_bakers(model.one_decimal(tenths), model.source(model.build(steps)))
-  if outcome == refused(1, "error: too-small") { return }
-
-  (_, some(table_text)) = outcome.stdout.cut_text("= overall\n") else panic("it was accepted")
-  rows = table_text.lines().map(line => line.words().list()).filter(row => row[0] != "=")
-  expect rows.sum(row => tenths_in(row[1])) == tenths
-  expect rows.filter(row => row[0] == "flour").sum(row => tenths_in(row[2])) == 1000
-}
-
 test "a formula's layout doesn't change its output" (steps: List<model.Step>, style: untidy.Style)
     with scenarios {
   sections = model.build(steps)
   input = untidy.in_style(model.source(sections), style)
   expect_run("1000000", input, model_report(sections, 10_000_000))
-}
-
-test "a formula with slips, in any layout, gives just what the models do" (
-  steps: List<model.Step>,
-  slips: List<untidy.Slip>,
-  style: untidy.Style,
-  tenths: DoughTenths,
-) with scenarios {
-  input = untidy.in_style(untidy.with_slips(model.source(model.build(steps)), slips), style)
-  expect_model_run(input, tenths)
-}
-
-test "a damaged formula gives just what the models do" (position: u8, new_byte: u8?)
-    with scenarios {
-  valid = "[a]\r\nflour 100 é\nuse 2.5 b # c\n\n[b]\nadd 1 w\nuse 1 c\n[c]\nadd 1 a"
-  expect_model_run(untidy.damaged(valid, position, new_byte), 10_000)
 }
 
 test "day: two doughs that share a levain" with scenarios {
