@@ -94,6 +94,12 @@ test "an ingredient's name may begin with another number, or have a fraction lat
   expect read_line("add 1 {name}") == :item(:add, "1", name)
 }
 
+test "README.md's limits: other ways to write a fraction or a number aren't caught" {
+  expect read_line("add 1 11/16 yeast") == :item(:add, "1", "11/16 yeast")
+  expect read_line("add 1 1 / 2 yeast") == :item(:add, "1", "1 / 2 yeast")
+  expect read_line("flour 100 blend # 1") == :item(:flour, "100", "blend")
+}
+
 // Tries `start`, and each line that adds up to `more` characters to it.
 fn try_all_comments(start: Str, more: Int) {
   is_accepted = read_line(start) is not none or read_order_line(start) is not none

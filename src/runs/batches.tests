@@ -154,6 +154,65 @@ test "batches: spare tenths go to the earliest, and none is lost" with scenarios
   })
 }
 
+test "batches: each item's spare tenths are shared out by themselves" with scenarios {
+  orders_text = "make 2 1050 dough\nbatches 3 dough\n"
+  stdout = """
+    [dough] 2100.0
+    flour 1000.0 wheat
+    add 600.0 water
+    use 500.0 levain
+    = make 2 1050.0
+    = batch 1 700.1
+    flour 333.4 wheat
+    add 200.0 water
+    use 166.7 levain
+    = batch 2 700.0
+    flour 333.3 wheat
+    add 200.0 water
+    use 166.7 levain
+    = batch 3 699.9
+    flour 333.3 wheat
+    add 200.0 water
+    use 166.6 levain
+    [levain] 500.0
+    flour 250.0 rye
+    add 250.0 water
+    = into 500.0 dough
+    = ingredients
+    flour 1000.0 wheat
+    flour 250.0 rye
+    add 850.0 water
+    = total 2100.0
+
+    """
+  expect_day(orders_text, [("loaf.txt", loaf)], CommandResult { stdout })
+}
+
+test "batches: one that weighs nothing is printed, and a file may be given twice" with scenarios {
+  orders_text = "make 1 0.3 levain\nbatches 3 levain\n"
+  stdout = """
+    [levain] 0.3
+    flour 0.2 rye
+    add 0.1 water
+    = make 1 0.3
+    = batch 1 0.2
+    flour 0.1 rye
+    add 0.1 water
+    = batch 2 0.1
+    flour 0.1 rye
+    add 0.0 water
+    = batch 3 0.0
+    flour 0.0 rye
+    add 0.0 water
+    = ingredients
+    flour 0.2 rye
+    add 0.1 water
+    = total 0.3
+
+    """
+  expect_day(orders_text, [("loaf.txt", loaf), ("loaf.txt", loaf)], CommandResult { stdout })
+}
+
 test "batches: too-heavy goes by the whole mix" with scenarios {
   orders_text = "make 1000 1050 dough\nbatches 20 dough\n"
   expect_day(orders_text, [("loaf.txt", loaf)], refused(1, "error: too-heavy"))

@@ -1,7 +1,7 @@
 // The arguments, and files that are missing, unreadable or too large.
 import server/scenarios
 import /src/main { expect_run, refused }
-import ./samples { country, plain_dough }
+import ./samples { country, loaf, plain_dough }
 
 test "example: a dough weight of zero" with scenarios {
   input = "[dough]\nflour 100 wheat\n"
@@ -16,6 +16,11 @@ test "usage is checked before the file is looked at" with scenarios {
 test "day: usage is checked before any file is looked at" with scenarios {
   arguments = each("day", "day none.txt", "day ''", "Day a b", "1 day a")
   expect_run(arguments, plain_dough, refused(2, "error: usage"))
+}
+
+test "day: standard input doesn't stand in for a formula's file" with scenarios {
+  orders_text = "make 2 1050 dough\n"
+  expect_run("day orders.txt", loaf, refused(2, "error: usage"), [("orders.txt", orders_text)])
 }
 
 test "a formula's file may be named day" with scenarios {

@@ -17,6 +17,15 @@ test "day: each formula is checked by itself, before any are compared" with scen
   expect_run("day none 1 2", "", refused(1, "2: line 1: differs"), [("1", country), ("2", unlike)])
 }
 
+test "day: a mistake in a file that isn't ordered comes before one that differs" with scenarios {
+  stiff = "[levain]\nflour 100 rye\nadd 60 water\n"
+  expect_day(
+    "make 2 1050 dough\n",
+    [("loaf.txt", loaf), ("stiff.txt", stiff), ("draft.txt", "# to do\n[rolls]\n")],
+    refused(1, "draft.txt: line 2: empty"),
+  )
+}
+
 test "day: a starter that differs" with scenarios {
   orders_text = "make 10 900 country\n"
   drier = rye.trim_suffix("100 water\n") + "80 water\n"
@@ -110,6 +119,20 @@ test "a dough that both adds and uses levain can be scaled, but not put in a day
     """
   expect_run("1500", input, CommandResult { stdout })
   expect_day("make 1 1500 dough", [("loaf.txt", input)], refused(1, "loaf.txt: line 4: conflict"))
+}
+
+test "day: an add of a levain that's used just above it" with scenarios {
+  input = """
+    [dough]
+    flour 100 wheat
+    use 40 levain
+    add 10 levain
+    [levain]
+    flour 100 rye
+    add 100 water
+
+    """
+  expect_day("make 1 1500 dough\n", [("loaf.txt", input)], refused(1, "loaf.txt: line 4: conflict"))
 }
 
 test "P8: files that may both add and use a section give just what the model does" (

@@ -26,6 +26,11 @@ test "example: flours that miss 100" with scenarios {
   expect_run("1000", input, refused(1, "line 1: flour-total"))
 }
 
+test "a section that's only added is unused, which comes before its flour total" with scenarios {
+  input = "[dough]\nflour 100 wheat\nadd 20 levain\n[levain]\nflour 90 rye\n"
+  expect_run("1000", input, refused(1, "line 4: unused"))
+}
+
 test "example: a cycle" with scenarios {
   input = """
     [dough]

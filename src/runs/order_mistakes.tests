@@ -25,6 +25,11 @@ test "batches: a second line is a duplicate, even if the mix isn't made" with sc
   expect_day(orders_text, [("loaf.txt", loaf)], refused(1, "orders.txt: line 4: duplicate"))
 }
 
+test "day: orders with only a loss and batches are empty" with scenarios {
+  orders_text = "loss 2 dough\nbatches 2 dough\n"
+  expect_day(orders_text, [("loaf.txt", loaf)], refused(1, "orders.txt: error: empty"))
+}
+
 test "day: stray orders give just what the model does" (bake: bakery.Day, strays: [(u8, u8); 2])
     with scenarios {
   var lines = bake.order_lines()

@@ -110,6 +110,35 @@ test "example: a starter that two mixes use" with scenarios {
   expect_run("1300", input, CommandResult { stdout })
 }
 
+test "equal flours total 100.0%, a half rounds up, and a tiny item is 0.0 g" with scenarios {
+  input = """
+    [dough]
+    flour 33.333 wheat
+    flour 33.333 rye
+    flour 33.334 spelt
+    add 2.25 salt
+    add 0.001 yeast
+
+    """
+  stdout = """
+    [dough] 122.7
+    flour 40.0 wheat
+    flour 40.0 rye
+    flour 40.0 spelt
+    add 2.7 salt
+    add 0.0 yeast
+    = overall
+    flour 40.0 33.4% wheat
+    flour 40.0 33.3% rye
+    flour 40.0 33.3% spelt
+    add 2.7 2.3% salt
+    add 0.0 0.0% yeast
+    = flour 120.0
+
+    """
+  expect_run("122.7", input, CommandResult { stdout })
+}
+
 test "example: a dough too small to hold any flour" with scenarios {
   input = "[dough]\nflour 100 wheat\nadd 200 water\n"
   expect_run("0.1", input, refused(1, "error: too-small"))
