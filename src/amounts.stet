@@ -7,9 +7,9 @@ pub type Grams = Decimal(1)
 pub const max_dough_weight: Grams = 1_000_000
 pub type DoughWeight = Grams where 0.1 <= it <= max_dough_weight
 
-// An item's percentage, as it's written in a formula.
-pub type Percent = Decimal(3)
-pub type ItemPercent = Percent where 0.001 <= it <= 10_000
+// A percentage as it's written in a file, for an item or a loss.
+pub type WrittenPercent = Decimal(3)
+pub type ItemPercent = WrittenPercent where 0.001 <= it <= 10_000
 
 // How many pieces one line of the orders asks for.
 pub type Count = Int where 1 <= it <= 100_000
@@ -44,7 +44,7 @@ pub fn is_percent(text: Str) -> Bool { is_number(text, max_decimals: 3) }
 pub fn read_percent(text: Str) -> ItemPercent? {
   require is_percent(text)
 
-  ItemPercent.of(try Percent.read(text))
+  ItemPercent.of(try WrittenPercent.read(text))
 }
 
 // Tests only how a count is written, and not its range.

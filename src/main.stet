@@ -194,11 +194,11 @@ fn print_report(text: Text) {
 }
 
 fn print_sheet(sheet: Sheet) {
-  // No piece is skipped over, and none is lost without a failure.
+  // No chunk is skipped over, and none is lost without a failure.
   claim before io.write_stdout(_) { io.write_stdout never failed }
   claim if io.write_stdout never failed { succeeds } else { fails Failure.unwritable }
 
-  report.render_sheet(sheet, piece => io.write_stdout(piece)) catch _ { fail Failure.unwritable }
+  report.render_sheet(sheet, chunk => io.write_stdout(chunk)) catch _ { fail Failure.unwritable }
 }
 
 fn run() {

@@ -9,12 +9,12 @@ import ./shares
 import ./syntax { Kind }
 
 // A percentage of the total flour, as it's printed.
-pub type Percentage = Decimal(1)
+pub type PrintedPercent = Decimal(1)
 
-pub data Row { ingredient: Portion, percentage: Percentage }
+pub data Row { ingredient: Portion, percentage: PrintedPercent }
 pub data Overall { flours: List<Row>, adds: List<Row>, total_flour: Grams }
 
-const all_flour: Percentage = 100
+const all_flour: PrintedPercent = 100
 
 // R4: the rows have each ingredient of one kind once, with all of its weight, in order of first
 // appearance.
@@ -45,7 +45,11 @@ pub spec fn splits_all_flour(rows: [Row]) -> Bool {
 }
 
 // R6: the percentage is within half a tenth of the exact one, and above it on a tie.
-pub spec fn is_percentage_of(percentage: Percentage, weight: Grams, total_flour: Grams) -> Bool {
+pub spec fn is_percentage_of(
+  percentage: PrintedPercent,
+  weight: Grams,
+  total_flour: Grams,
+) -> Bool {
   -total_flour.units
     < 2 * (percentage.units * total_flour.units - 1000 * weight.units)
     <= total_flour.units
@@ -55,7 +59,7 @@ pub spec fn is_percentage_of(percentage: Percentage, weight: Grams, total_flour:
 pub spec fn weight_in(rows: [Row]) -> Int { rows.sum(row => row.ingredient.weight.units) }
 
 // R5. The percentages are split, since rounding each one alone could miss 100.0.
-fn flour_rows(flours: [Portion]) -> List<Row> {
+fn rows_for_flours(flours: [Portion]) -> List<Row> {
   proved require (every flour in flours { flour.weight >= 0 }),
     flours.sum(flour => flour.weight.units) > 0
   claim result.sum(row => row.percentage) == 100
@@ -65,7 +69,7 @@ fn flour_rows(flours: [Portion]) -> List<Row> {
   tenths = shares.split(all_flour.units, flours.map(flour => flour.weight.units))
   var rows = List<Row>()
   for index, flour in flours {
-    rows.push(Row { ingredient: flour, percentage: Percentage.units(tenths[index]) })
+    rows.push(Row { ingredient: flour, percentage: PrintedPercent.units(tenths[index]) })
   }
 
   prove rows.map(row => row.percentage.units) == tenths
@@ -74,7 +78,7 @@ fn flour_rows(flours: [Portion]) -> List<Row> {
 }
 
 // R6.
-fn add_percentage(weight: Grams, total_flour: Grams) -> Percentage {
+fn percent_of_flour(weight: Grams, total_flour: Grams) -> PrintedPercent {
   require weight >= 0, total_flour > 0
   claim is_percentage_of(result, weight, total_flour)
 
@@ -82,7 +86,7 @@ fn add_percentage(weight: Grams, total_flour: Grams) -> Percentage {
     else panic("no ingredient weighs more than the dough")
 }
 
-fn add_rows(adds: [Portion], total_flour: Grams) -> List<Row> {
+fn rows_for_adds(adds: [Portion], total_flour: Grams) -> List<Row> {
   proved require total_flour > 0, every add in adds { 0 <= add.weight <= max_dough_weight }
   claim never panics
   claim result.map(row => row.ingredient) == adds
@@ -91,7 +95,7 @@ fn add_rows(adds: [Portion], total_flour: Grams) -> List<Row> {
     is_percentage_of(row.percentage, row.ingredient.weight, total_flour)
   }
 
-  adds.map(add => Row { ingredient: add, percentage: add_percentage(add.weight, total_flour) })
+  adds.map(add => Row { ingredient: add, percentage: percent_of_flour(add.weight, total_flour) })
 }
 
 // Adds up portions of one dough, so the sum can't overflow.
@@ -154,7 +158,12 @@ pub fn summarize(mixes: [Mix]) -> Overall {
   prove total_flour.units == flour_weight(weighed)
   if total_flour == 0 { fail Failure.too_small }
 
-  overall = Overall { flours: flour_rows(flours), adds: add_rows(adds, total_flour), total_flour }
+  overall = Overall {
+    flours: rows_for_flours(flours),
+    adds: rows_for_adds(adds, total_flour),
+    total_flour,
+  }
+
   proof rows_list_each_once(overall.flours, :flour, merged, portions)
   proof rows_list_each_once(overall.adds, :add, merged, portions)
   overall

@@ -24,10 +24,10 @@ test "three equal flours still total 100.0" {
 }
 
 test "an add's percentage is rounded half up" {
-  expect add_percentage(0.1, 200) == 0.1
-  expect add_percentage(0.1, 200.1) == 0
-  expect add_percentage(0.5, 200) == 0.3
-  expect add_percentage(999_999.9, 0.1) == 999_999_900
+  expect percent_of_flour(0.1, 200) == 0.1
+  expect percent_of_flour(0.1, 200.1) == 0
+  expect percent_of_flour(0.5, 200) == 0.3
+  expect percent_of_flour(999_999.9, 0.1) == 999_999_900
 }
 
 test "a dough is too small only if all of its flour weighs zero" {

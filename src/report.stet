@@ -5,20 +5,20 @@ import ./mixes { Mix, Portion }
 import ./orders { Make }
 import ./overall { Overall }
 
-fn add_portions(edit text: Text, portions: [Portion]) {
+fn append_portions(edit text: Text, portions: [Portion]) {
   for portion in portions {
     text.add("{portion.kind.name} {portion.weight} {portion.name}\n")
   }
 }
 
-fn add_mix(edit text: Text, mix: Mix) {
+fn append_mix(edit text: Text, mix: Mix) {
   text.add("[{mix.name}] {mix.weight}\n")
-  add_portions(edit text, mix.portions)
+  append_portions(edit text, mix.portions)
 }
 
 pub fn render(mixes: [Mix], overall: Overall) -> Text {
   var text = ""
-  for mix in mixes { add_mix(edit text, mix) }
+  for mix in mixes { append_mix(edit text, mix) }
 
   text.add("= overall\n")
   for row in overall.flours + overall.adds {
@@ -55,23 +55,23 @@ fn uses_by_name(made_mixes: [MadeMix]) -> Map<Text, List<Use>> {
   uses
 }
 
-const piece_bytes = 65_536
+const chunk_bytes = 65_536
 
 fn write_if_full<E>(edit text: Text, write: fn(Str) fails E) {
-  if text.size >= piece_bytes {
+  if text.size >= chunk_bytes {
     write(text)
     text.clear()
   }
 }
 
-// Passes the sheet on in pieces. It repeats a mix's name for each mix that it uses, and its items
+// Passes the sheet on in chunks. It repeats a mix's name for each mix that it uses, and its items
 // for each batch, so it can be thousands of times the size of the files.
 pub fn render_sheet<E>(sheet: Sheet, write: fn(Str) fails E) {
   makes = sheet.makes.group_by(make => make.name)
   uses = uses_by_name(sheet.made_mixes)
   var text = ""
   for made in sheet.made_mixes {
-    add_mix(edit text, made.mix)
+    append_mix(edit text, made.mix)
     if makes.get(made.mix.name) is some(own_makes) {
       for make in own_makes { text.add("= make {make.count} {make.piece_weight}\n") }
     }
@@ -87,13 +87,13 @@ pub fn render_sheet<E>(sheet: Sheet, write: fn(Str) fails E) {
     for number in 1..=count {
       batch = mixes.batch_of(made.mix, count, number)
       text.add("= batch {number} {batch.weight}\n")
-      add_portions(edit text, batch.portions)
+      append_portions(edit text, batch.portions)
       write_if_full(edit text, write)
     }
   }
 
   text.add("= ingredients\n")
-  add_portions(edit text, sheet.totals.rows)
+  append_portions(edit text, sheet.totals.rows)
   text.add("= total {sheet.totals.weight}\n")
   write(text)
 }

@@ -63,6 +63,8 @@ fn by_largest(remainders: [i128]) -> List<Int> {
 // earliest first on ties. std's `split_by_weights` does the same, but its claims don't say who gets
 // those units.
 pub fn split(total: Int, shares: [Int]) -> List<Int> {
+  // The condition is needed twice. `proved require` makes each caller prove it, but removes no
+  // guards. The plain `require` lets the compiler leave out those that it covers in the body.
   require total >= 0, shares.all(share => share >= 0), shares.any(share => share > 0)
   proved require total >= 0, shares.all(share => share >= 0), shares.any(share => share > 0)
   claim never panics

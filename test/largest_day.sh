@@ -43,7 +43,7 @@ awk 'BEGIN {
 plan orders deep deep deep
 expect_line 'add 5001.0 water'
 expect_line '= total 5002.0'
-[ "$(wc -l < out)" -eq 200008 ]  # No piece of the sheet is lost or repeated.
+[ "$(wc -l < out)" -eq 200008 ]  # No chunk of the sheet is lost or repeated.
 
 # 25,000 sections that are each ordered, and all use one starter.
 awk 'BEGIN {
@@ -71,7 +71,7 @@ expect_line '[levain] 500000.0'
 expect_line '= total 5000000000.0'
 
 # The longest sheet for its files' size repeats a long name for each of 20,000 uses, in 10 GB. It
-# comes a piece at a time, and the reader leaves after the first 100 MB.
+# comes a chunk at a time, and the reader leaves after the first 100 MB.
 awk 'BEGIN {
   printf "["
   for (i = 0; i < 500000; i++) printf "n"
