@@ -1,4 +1,6 @@
 // Reads one line of a formula or of the orders, without looking at the others.
+part syntax_rules
+
 import ./amounts
 
 pub type Kind = flour | add | use
@@ -29,8 +31,6 @@ table as_plain(char: Char) -> Char {
   else => char
 }
 
-spec fn plain_bytes(chars: [Char]) -> [u8] { chars.map(as_plain).flat_map(char => "{char}".bytes) }
-
 fn with_plain_spaces(line: Str) -> Text {
   claim result.bytes == plain_bytes(line.chars.remaining())
 
@@ -45,13 +45,24 @@ fn with_plain_spaces(line: Str) -> Text {
   text
 }
 
-// Drops the comment, and leaves one space between words and none around them. Returns none if the
-// comment may be the end of a name, as in `blend #1`.
-fn normalize(line: Str) -> Text? {
+// True if a comment may really be the end of a name, as in `blend #1`.
+fn may_end_name(comment: Str, content: Str) -> Bool {
+  comment.get(0) is some('0'..='9') and content.bytes.any(byte => byte != ' ')
+}
+
+// Leaves one space between words, and none around them.
+fn collapse_spaces(text: Str) -> Text {
+  text.split(' ').filter(word => not word.is_empty()).join(" ")
+}
+
+// Gives the words before a line's comment. Returns none for what's refused in any kind of file.
+fn content_unless_refused(line: Str) -> Text? {
+  if line.chars.any(is_refused) { return none }
+
   plain = with_plain_spaces(line)
-  (content, comment) = plain.cut('#')
-  if comment?.get(0) is some('0'..='9') and content.bytes.any(byte => byte != ' ') { return none }
-  content.split(' ').filter(word => not word.is_empty()).join(" ")
+  (content, after_hash) = plain.cut('#')
+  if after_hash is some(comment) and may_end_name(comment, content) { return none }
+  collapse_spaces(content)
 }
 
 fn is_name(text: Str) -> Bool {
@@ -87,36 +98,12 @@ fn read_item(text: Str) -> Line? {
   if amounts.is_percent(percent) and is_name(name) { :item(kind, percent, name) } else { none }
 }
 
-// True if a line has no control character but tabs, no line or paragraph separator, no zero-width
-// space and no byte order mark.
-pub spec fn is_plain_text(line: Str) -> Bool {
-  every char in line.chars.remaining() {
-    code = Int(char)
-    (code == 0x09 or 0x20 <= code <= 0x7e or code >= 0xa0)
-      and code is not 0x200b | 0x2028 | 0x2029 | 0xfeff
-  }
-}
-
-// True if a line could lose the end of a name such as `blend #1`: it has a `#` and then a digit,
-// which are neither inside a comment nor the first thing on the line.
-pub spec fn cuts_off_number(line: Str) -> Bool {
-  bytes = plain_bytes(line.chars.remaining())
-  any at in 0..bytes.size - 1 {
-    bytes[at] == '#'
-      and bytes[at + 1].is_digit()
-      and (every i in 0..at { bytes[i] != '#' })
-      and any i in 0..at { bytes[i] != ' ' }
-  }
-}
-
 // Takes a line without its line end, and returns none if it's malformed.
 pub fn read_line(line: Str) -> Line? {
   claim if result is not none { is_plain_text(line) and not cuts_off_number(line) }
   claim if result is some(:item(kind, _, name)) { kind == :use or not starts_with_fraction(name) }
 
-  if line.chars.any(is_refused) { return none }
-
-  text = try normalize(line)
+  text = try content_unless_refused(line)
   if text.is_empty() { return :blank }
   read_header(text) else read_item(text)
 }
@@ -142,33 +129,7 @@ fn read_batches(text: Str) -> OrderLine? {
 pub fn read_order_line(line: Str) -> OrderLine? {
   claim if result is not none { is_plain_text(line) and not cuts_off_number(line) }
 
-  if line.chars.any(is_refused) { return none }
-
-  text = try normalize(line)
+  text = try content_unless_refused(line)
   if text.is_empty() { return :blank }
   read_make(text) else read_loss(text) else read_batches(text)
-}
-
-spec fn looks_like_space(char: Char) -> Bool {
-  code = Int(char)
-  code is 0x09 | 0x20 | 0xa0 | 0x2000..=0x200a | 0x202f | 0x205f | 0x3000
-}
-
-// True if two lines differ only in which space stands at each place.
-spec fn looks_same(one: Str, other: Str) -> Bool {
-  these = one.chars.remaining()
-  those = other.chars.remaining()
-  these.size == those.size and every i in 0..these.size {
-    these[i] == those[i] or (looks_like_space(these[i]) and looks_like_space(those[i]))
-  }
-}
-
-// The choice of space never changes a name, or anything else that a line says.
-pub proof fn spaces_are_alike(one: Str, other: Str) {
-  require looks_same(one, other)
-
-  claim read_line(one) == read_line(other)
-  claim read_order_line(one) == read_order_line(other)
-
-  prove one.chars.remaining().map(as_plain) == other.chars.remaining().map(as_plain)
 }
