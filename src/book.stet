@@ -1,7 +1,7 @@
 // Gathers the sections of several formula files, so that a mix that they share is made once (R7).
 part book_rules, proofs/book
 
-import ./failures { BadFile, BadLine }
+import ./failures { BadFile, BadLine, Failure }
 import ./formula {
   Formula, Item, Section, any_lists, has_distinct_names, has_no_conflict, has_section, is_unknown,
   lists,
@@ -125,12 +125,14 @@ fn Shelf.add(edit self, section: Section) {
 
 fn Shelf.add_formula(edit self, formula: Formula) {
   claim if succeeds { @sections == old @sections + formula.sections }
-  claim if fails bad { is_first_in_file(old @sections, formula.sections, bad) }
+  claim if fails {
+    fails Failure.line(bad) and is_first_in_file(old @sections, formula.sections, bad)
+  }
 
   for at, section in formula.sections {
     invariant @sections == old @sections + formula.sections[..at]
 
-    if @first_clash(section) is some(bad) { fail bad }
+    if @first_clash(section) is some(bad) { fail Failure.line(bad) }
     proof still_agree(@sections, section)
     @add(section)
   }
@@ -160,7 +162,7 @@ pub fn gather(files: [FormulaFile]) -> Book {
 
   // Files are only refused for their first line that disagrees with an earlier one.
   claim if fails bad {
-    bad.problem is :line(line) and any index, file in files {
+    bad.failure is :line(line) and any index, file in files {
       bad.name == file.name
         and is_first_in_file(sections_of(files[..index]), file.formula.sections, line)
     }
@@ -179,9 +181,7 @@ pub fn gather(files: [FormulaFile]) -> Book {
   var shelf = Shelf {}
   for file in files {
     proof joined_is_complete(shelf.sections, file.formula.sections)
-    shelf.add_formula(file.formula) catch bad {
-      fail BadFile { name: file.name, problem: :line(bad) }
-    }
+    shelf.add_formula(file.formula) catch failure { fail BadFile { name: file.name, failure } }
   }
 
   proof keeps_each_name_once(shelf.sections)

@@ -16,7 +16,7 @@ fn names_in(texts: [Str]) -> Text {
 }
 
 fn clash(name: Str, line_number: Int, mistake: Mistake) -> BadFile {
-  BadFile { name, problem: :line(BadLine { line_number, mistake }) }
+  BadFile { name, failure: :line(BadLine { line_number, mistake }) }
 }
 
 fn expect_clash(texts: [Str], expected: BadFile) { expect book_of(texts) fails BadFile(expected) }
@@ -119,7 +119,7 @@ test "every pair of short files has the model's first clash, on the model's line
         refusal.message
       }
 
-      found = names_in([first, second]) catch BadFile { name, problem: :line(bad) } {
+      found = names_in([first, second]) catch BadFile { name, failure: :line(bad) } {
         "{name}: line {bad.line_number}: {bad.mistake.word}"
       }
 

@@ -1,17 +1,18 @@
-// The ways that a run can fail, in the words that the user sees.
+// The ways that a run can fail, with the words that the user sees and the exit codes.
 
-// A failure of the run as a whole.
-pub table Failure | word: Str    | exit_code: u8 {
-  usage           | "usage"      | 2
-  missing         | "missing"    | 2
-  unreadable      | "unreadable" | 2
-  too_large       | "too-large"  | 1
-  encoding        | "encoding"   | 1
-  empty           | "empty"      | 1
-  too_small       | "too-small"  | 1
-  too_heavy       | "too-heavy"  | 1
-  unwritable      | "unwritable" | 1
-}
+pub type Failure =
+  | usage
+  | missing
+  | unreadable
+  | too_large
+  | encoding
+  | line(BadLine)
+  | empty
+  | too_small
+  | too_heavy
+  | unwritable
+
+pub data BadLine { line_number: Int, mistake: Mistake }
 
 // What can be wrong with one line of a file.
 pub table Mistake | word: Str {
@@ -26,8 +27,29 @@ pub table Mistake | word: Str {
   differs         | "differs"
 }
 
-pub data BadLine { line_number: Int, mistake: Mistake }
+pub table Failure.word(self) -> Str {
+  :usage      => "usage"
+  :missing    => "missing"
+  :unreadable => "unreadable"
+  :too_large  => "too-large"
+  :encoding   => "encoding"
+  :line(bad)  => bad.mistake.word
+  :empty      => "empty"
+  :too_small  => "too-small"
+  :too_heavy  => "too-heavy"
+  :unwritable => "unwritable"
+}
+
+pub fn Failure.message(self) -> Text {
+  if self is :line(bad) { "line {bad.line_number}: {@word()}" } else { "error: {@word()}" }
+}
+
+pub table Failure.exit_code(self) -> u8 {
+  :usage or :missing or :unreadable => 2
+  else                              => 1
+}
 
 // A failure in one of a day's files, which goes by the name that it was given as.
-pub data BadFile { name: Text, problem: Problem }
-pub type Problem = whole(Failure) | line(BadLine)
+pub data BadFile { name: Text, failure: Failure }
+
+pub fn BadFile.message(self) -> Text { "{@name}: {@failure.message()}" }

@@ -102,8 +102,9 @@ fn Draft.add_line(edit self, line_number: Int, text: Str) {
 fn read_sections(text: Str) -> List<Section> {
   claim succeeds == is_clean(text.lines(), text.lines().size)
   claim if succeeds { result == sections_in(text.lines()) }
-  claim if fails bad {
-    mistake_at(text.lines(), bad.line_number) == bad.mistake
+  claim if fails {
+    fails Failure.line(bad)
+      and mistake_at(text.lines(), bad.line_number) == bad.mistake
       and is_clean(text.lines(), bad.line_number - 1)
   }
 
@@ -120,7 +121,9 @@ fn read_sections(text: Str) -> List<Section> {
     invariant draft.sections == sections_in(lines[..index]) and is_clean(lines, index)
 
     line_number = index + 1
-    draft.add_line(line_number, line) catch mistake { fail BadLine { line_number, mistake } }
+    draft.add_line(line_number, line) catch mistake {
+      fail Failure.line(BadLine { line_number, mistake })
+    }
   }
 
   draft.sections
@@ -166,7 +169,7 @@ fn used_names(sections: [Section]) -> Set<Text> {
 fn check_sections(sections: [Section]) {
   proved require has_distinct_names(sections)
   claim succeeds == every index in 0..sections.size { is_sound(sections, index) }
-  claim if fails bad { is_first_mistake(sections, bad) }
+  claim if fails { fails Failure.line(bad) and is_first_mistake(sections, bad) }
 
   used = used_names(sections)
   var further_down = Set.of(sections.map(section => section.name))
@@ -179,14 +182,14 @@ fn check_sections(sections: [Section]) {
     further_down.swap_remove(section.name)
     is_first = index == 0
     if section.header_mistake(is_first, used.has(section.name)) is some(mistake) {
-      fail BadLine { line_number: section.line_number, mistake }
+      fail Failure.line(BadLine { line_number: section.line_number, mistake })
     }
 
     for at, item in section.items {
       invariant every seen in section.items[..at] { not is_unknown(sections, index, seen) }
 
       if item.kind == :use and not further_down.has(item.name) {
-        fail BadLine { line_number: item.line_number, mistake: :unknown }
+        fail Failure.line(BadLine { line_number: item.line_number, mistake: :unknown })
       }
     }
   }
@@ -199,11 +202,11 @@ pub fn read(input: [u8]) -> Formula {
     lines = text.lines()
     sections = sections_in(lines)
     if not is_clean(lines, lines.size) {
-      fails BadLine(bad)
+      fails Failure.line(bad)
         and mistake_at(lines, bad.line_number) == bad.mistake
         and is_clean(lines, bad.line_number - 1)
     } else if not every index in 0..sections.size { is_sound(sections, index) } {
-      fails BadLine(bad) and is_first_mistake(sections, bad)
+      fails Failure.line(bad) and is_first_mistake(sections, bad)
     } else if sections.size == 0 {
       fails Failure.empty
     } else {
@@ -214,7 +217,7 @@ pub fn read(input: [u8]) -> Formula {
   }
 
   // Nobody is sent to a line that isn't there, or that has nothing on it to mend.
-  claim if fails BadLine(bad) {
+  claim if fails Failure.line(bad) {
     input.utf8() is some(text) and has_content(text.lines(), bad.line_number)
   }
 

@@ -5,11 +5,9 @@ const dough = "[dough]\nflour 100 wheat\n"
 
 // Says how a formula is refused, as in "3 syntax", or "ok" if it isn't.
 fn verdict(input: [u8]) -> Text {
-  _ = read(input) catch e {
-    return match e {
-      BadLine(bad) => "{bad.line_number} {bad.mistake.word}"
-      Failure(failure) => Text(failure.word)
-    }
+  _ = read(input) catch failure {
+    if failure is :line(bad) { return "{bad.line_number} {bad.mistake.word}" }
+    return failure.word()
   }
 
   "ok"
@@ -136,12 +134,7 @@ test "the second pass goes line by line, after the whole of the first" {
 
 // Says what was read, in the model's tidy layout, or else how it was refused.
 fn reading(input: [u8]) -> Text {
-  formula = read(input) catch e {
-    return match e {
-      BadLine(bad) => "line {bad.line_number}: {bad.mistake.word}"
-      Failure(failure) => "error: {failure.word}"
-    }
-  }
+  formula = read(input) catch failure { return failure.message() }
 
   model.source(formula.sections.map(section => model.Section {
     name: section.name,

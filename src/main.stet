@@ -9,7 +9,7 @@ import unix { Stderr }
 import ./amounts { DoughWeight, max_input_bytes }
 import ./book { Book, FormulaFile }
 import ./day
-import ./failures { BadFile, BadLine, Failure, Problem }
+import ./failures { BadFile, Failure }
 import ./formula
 import ./mixes
 import ./orders { Orders }
@@ -90,11 +90,8 @@ fn make_report(arguments: ScaleArguments) -> Text {
 
   // It only fails if one of its steps does, and then with that step's own failure. So a good
   // formula is never refused here, and a mistake is never reported as some other one.
-  claim if fails BadLine(bad) { formula.read failed BadLine(bad) }
-  claim if fails Failure(failure) {
-    read_input failed failure
-      or formula.read failed Failure(failure)
-      or overall.summarize failed failure
+  claim if fails failure {
+    read_input failed failure or formula.read failed failure or overall.summarize failed failure
   }
 
   input = read_input(arguments.file)
@@ -129,13 +126,8 @@ fn read_orders_file(name: Setting, recipes: Book) -> Orders {
 }
 
 // Puts a file's name on whatever goes wrong while it's read.
-fn in_file<T>(name: Str, read: fn() -> T fails Failure | BadLine) -> T {
-  read() catch e {
-    match e {
-      Failure(failure) => fail BadFile { name, problem: :whole(failure) }
-      BadLine(bad) => fail BadFile { name, problem: :line(bad) }
-    }
-  }
+fn in_file<T>(name: Str, read: fn() -> T fails Failure) -> T {
+  read() catch failure { fail BadFile { name, failure } }
 }
 
 fn read_formula_files(names: [Setting]) -> List<FormulaFile> {
@@ -203,11 +195,10 @@ fn print_sheet(sheet: Sheet) {
 
 fn run() {
   // It too only fails as one of its steps did.
-  claim if fails BadLine(bad) { make_report failed BadLine(bad) }
   claim if fails BadFile(bad) { make_sheet failed BadFile(bad) }
   claim if fails Failure(failure) {
     read_arguments failed failure
-      or make_report failed Failure(failure)
+      or make_report failed failure
       or make_sheet failed Failure(failure)
       or print_report failed failure
       or print_sheet failed failure
@@ -240,18 +231,12 @@ fn main() -> u8 {
   claim print_error.calls.size == if result == 0 { 0 } else { 1 }
 
   run() catch e {
-    (prefix, problem) = match e {
-      Failure(failure) => (Text(""), Problem.whole(failure))
-      BadLine(bad) => (Text(""), Problem.line(bad))
-      BadFile(bad) => ("{bad.name}: ", bad.problem)
+    (message, exit_code) = match e {
+      Failure(failure) => (failure.message(), failure.exit_code())
+      BadFile(bad) => (bad.message(), bad.failure.exit_code())
     }
 
-    (message, exit_code) = match problem {
-      :whole(failure) => ("error: {failure.word}", failure.exit_code)
-      :line(bad) => ("line {bad.line_number}: {bad.mistake.word}", u8(1))
-    }
-
-    print_error(prefix + message)
+    print_error(message)
     return exit_code
   }
 

@@ -75,7 +75,7 @@ pub fn read(input: [u8], book: Book) -> Orders {
   claim if input.utf8() is some(text) {
     lines = text.lines()
     if not is_clean(lines, lines.size, book.sections) {
-      fails BadLine(bad)
+      fails Failure.line(bad)
         and mistake_at(lines, bad.line_number, book.sections) == bad.mistake
         and is_clean(lines, bad.line_number - 1, book.sections)
     } else if makes_in(lines).size == 0 {
@@ -122,7 +122,7 @@ pub fn read(input: [u8], book: Book) -> Orders {
     invariant orders.makes.size + orders.losses.size <= index
 
     orders.add_line(line, section_names) catch mistake {
-      fail BadLine { line_number: index + 1, mistake }
+      fail Failure.line(BadLine { line_number: index + 1, mistake })
     }
   }
 

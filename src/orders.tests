@@ -7,7 +7,7 @@ fn orders_in(input: [u8]) -> Orders {
 }
 
 fn expect_mistake(input: Str, line_number: Int, mistake: Mistake) {
-  expect orders_in(input) fails BadLine(BadLine { line_number, mistake })
+  expect orders_in(input) fails Failure.line(BadLine { line_number, mistake })
 }
 
 test "any section may be ordered, on any number of lines" {
