@@ -1,4 +1,6 @@
-// Gathers the sections of several formula files, so that a mix that they share is made once (R7).
+// Gathers the sections of a day's formulas, so that a mix that they share is made once (R7). It
+// refuses sections of one name that differ, and items that conflict, in one file or across several:
+// a flour with an `add` of its name, or an `add` with a `use` (P8).
 part book_rules, proofs/book
 
 import ./failures { BadFile, BadLine, Failure }
@@ -6,7 +8,6 @@ import ./formula {
   Formula, Item, Section, any_lists, has_distinct_names, has_no_conflict, has_section, is_unknown,
   lists,
 }
-import ./syntax { Kind }
 
 pub data FormulaFile { name: Text, formula: Formula }
 
@@ -14,23 +15,41 @@ pub data FormulaFile { name: Text, formula: Formula }
 pub type Book { pub readonly sections: List<Section> }
   claim has_distinct_names(@sections) and is_complete(@sections) and adds_nothing_used(@sections)
 
+// What an item does with its name. An `add` inside the section of its own name, such as yesterday's
+// levain, is set apart, since it doesn't conflict with a `use`.
+type Role = flour | outside_add | own_add | use
+
+fn role_of(item: Item, section: Section) -> Role {
+  match item.kind {
+    :flour => :flour
+    :add => if item.name == section.name { :own_add } else { :outside_add }
+    :use => :use
+  }
+}
+
+// True if a name can't take this role, after the roles that earlier lines have given it.
+fn conflicts_with(earlier: Set<(Role, Text)>, role: Role, name: Text) -> Bool {
+  match role {
+    :flour => earlier.has((:outside_add, name)) or earlier.has((:own_add, name))
+    :outside_add => earlier.has((:flour, name)) or earlier.has((:use, name))
+    :own_add => earlier.has((:flour, name))
+    :use => earlier.has((:outside_add, name))
+  }
+}
+
 // The sections that have been checked so far.
 type Shelf {
   sections: List<Section> = [],
   places: Map<Text, Int> = Map(),
-  items: Set<(Kind, Text)> = Set(),
-  outside_adds: Set<Text> = Set(),
+  roles: Set<(Role, Text)> = Set(),
 }
-  // The map and the sets only save searching the sections.
+  // The map and the set only save searching the sections.
   claim every section in @sections { @places.has(section.name) }
   claim every name, place in @places {
     @sections.get(place) is some(section) and section.name == name
   }
-  claim every kind: Kind, name: Text {
-    @items.has((kind, name)) == any_lists(@sections, kind, name)
-  }
+  claim every role: Role, name: Text { @roles.has((role, name)) == has_role(@sections, role, name) }
 
-  claim every name: Text { @outside_adds.has(name) == is_added_outside(@sections, name) }
   claim all_agree(@sections)
 
 // Leaves out the line numbers, which differ from file to file.
@@ -48,94 +67,55 @@ fn has_same_items(one: Section, other: Section) -> Bool {
   true
 }
 
-// An `add` inside the section of its own name, such as yesterday's levain, never conflicts with a
-// `use`.
-fn Shelf.conflicts_with(self, section: Section, at: Int, above: Set<(Kind, Text)>) -> Bool {
-  proved require 0 <= at < section.items.size
-  proved require every kind: Kind, name: Text {
-    above.has((kind, name)) == has_item(section.items[..at], kind, name)
-  }
-
-  claim result == conflicts(@sections, section, at)
-
-  item = section.items[at]
-  name = item.name
-  is_outside = name != section.name
-  match item.kind {
-    :flour => @items.has((:add, name))
-    :add => @items.has((:flour, name))
-      or (is_outside and (@items.has((:use, name)) or above.has((:use, name))))
-    :use => @outside_adds.has(name) or (is_outside and above.has((:add, name)))
-  }
-}
-
-// Finds the first line of a later section that disagrees with these, or with a line above it.
-fn Shelf.first_clash(self, section: Section) -> BadLine? {
-  claim if result is some(bad) {
-    is_first_clash(@sections, section, bad)
-  } else {
-    not differs(@sections, section)
-      and every at in 0..section.items.size { not conflicts(@sections, section, at) }
+// Checks a section line by line, and puts it on the shelf. It takes the shelf, so that a failure
+// can't leave one behind with the roles of half a section.
+fn Shelf.with_section(take self, section: Section) -> Shelf {
+  proved require has_no_conflict([section])
+  claim if succeeds { result.sections == old @sections + [section] }
+  claim if fails {
+    fails Failure.line(bad) and is_first_clash(old @sections, section, bad)
   }
 
   if @places.get(section.name) is some(place) and not has_same_items(@sections[place], section) {
-    return BadLine { line_number: section.line_number, mistake: :differs }
+    fail Failure.line(BadLine { line_number: section.line_number, mistake: :differs })
   }
-
-  var above = Set<(Kind, Text)>()
-  for at, item in section.items {
-    invariant every seen in 0..at { not conflicts(@sections, section, seen) }
-    invariant every kind: Kind, name: Text {
-      above.has((kind, name)) == has_item(section.items[..at], kind, name)
-    }
-
-    if @conflicts_with(section, at, above) {
-      return BadLine { line_number: item.line_number, mistake: :conflict }
-    }
-
-    above.add((item.kind, item.name))
-  }
-
-  none
-}
-
-fn Shelf.add(edit self, section: Section) {
-  proved require all_agree(@sections + [section])
-  claim @sections == old @sections + [section]
 
   for at, item in section.items {
-    invariant every kind: Kind, name: Text {
-      @items.has((kind, name))
-        == (any_lists(@sections, kind, name) or has_item(section.items[..at], kind, name))
+    invariant every above in 0..at { not conflicts(@sections, section, above) }
+    invariant every seen: Role, name: Text {
+      @roles.has((seen, name))
+        == (has_role(@sections, seen, name) or gives_role(section, at, seen, name))
     }
 
-    invariant every name: Text {
-      @outside_adds.has(name)
-        == (is_added_outside(@sections, name)
-          or (name != section.name and has_item(section.items[..at], :add, name)))
+    role = role_of(item, section)
+    prove conflicts_with(@roles, role, item.name) == conflicts(@sections, section, at)
+    if conflicts_with(@roles, role, item.name) {
+      fail Failure.line(BadLine { line_number: item.line_number, mistake: :conflict })
     }
 
-    @items.add((item.kind, item.name))
-    if item.kind == :add and item.name != section.name { @outside_adds.add(item.name) }
+    @roles.add((role, item.name))
   }
 
+  proof still_agree(@sections, section)
   @places[section.name] = @sections.size
   @sections.push(section)
+  self
 }
 
-fn Shelf.add_formula(edit self, formula: Formula) {
-  claim if succeeds { @sections == old @sections + formula.sections }
+fn Shelf.with_formula(take self, formula: Formula) -> Shelf {
+  claim if succeeds { result.sections == old @sections + formula.sections }
   claim if fails {
     fails Failure.line(bad) and is_first_in_file(old @sections, formula.sections, bad)
   }
 
+  var shelf = self
   for at, section in formula.sections {
-    invariant @sections == old @sections + formula.sections[..at]
+    invariant shelf.sections == old @sections + formula.sections[..at]
 
-    if @first_clash(section) is some(bad) { fail Failure.line(bad) }
-    proof still_agree(@sections, section)
-    @add(section)
+    shelf = shelf.with_section(section)
   }
+
+  shelf
 }
 
 // What a section uses is further down in that same file, so it's still further down afterward.
@@ -181,7 +161,9 @@ pub fn gather(files: [FormulaFile]) -> Book {
   var shelf = Shelf {}
   for file in files {
     proof joined_is_complete(shelf.sections, file.formula.sections)
-    shelf.add_formula(file.formula) catch failure { fail BadFile { name: file.name, failure } }
+    shelf = shelf.with_formula(file.formula) catch failure {
+      fail BadFile { name: file.name, failure }
+    }
   }
 
   proof keeps_each_name_once(shelf.sections)

@@ -1,4 +1,5 @@
-// The spec's rules for several files, as plain searches for claims to use. None of this is built.
+// The spec's rules for a day's formulas (R7 and the day's third check), as plain searches for
+// claims to use. None of this is built.
 part of book
 
 pub spec fn sections_of(files: [FormulaFile]) -> [Section] {
@@ -16,7 +17,7 @@ pub spec fn is_alike(one: Section, other: Section) -> Bool {
 
 // True if there's an `add` of this name outside the section of that name.
 pub spec fn is_added_outside(sections: [Section], name: Text) -> Bool {
-  any section in sections { section.name != name and lists(section, :add, name) }
+  any section in sections { section.name != name and lists(section.items, :add, name) }
 }
 
 pub spec fn adds_nothing_used(sections: [Section]) -> Bool {
@@ -36,10 +37,6 @@ pub spec fn differs(earlier: [Section], section: Section) -> Bool {
   any other in earlier { other.name == section.name and not is_alike(other, section) }
 }
 
-pub spec fn has_item(items: [Item], kind: Kind, name: Text) -> Bool {
-  any item in items { item.kind == kind and item.name == name }
-}
-
 // True if a section's item `at` conflicts with one in an earlier section, or above it in its own.
 pub spec fn conflicts(earlier: [Section], section: Section, at: Int) -> Bool {
   item = section.items.get(at) else return false
@@ -49,12 +46,13 @@ pub spec fn conflicts(earlier: [Section], section: Section, at: Int) -> Bool {
   match item.kind {
     :flour => any_lists(earlier, :add, name)
     :add => any_lists(earlier, :flour, name)
-      or (is_outside and (any_lists(earlier, :use, name) or has_item(above, :use, name)))
-    :use => is_added_outside(earlier, name) or (is_outside and has_item(above, :add, name))
+      or (is_outside and (any_lists(earlier, :use, name) or lists(above, :use, name)))
+    :use => is_added_outside(earlier, name) or (is_outside and lists(above, :add, name))
   }
 }
 
-// True if `bad` is the first line of the section that disagrees with the earlier ones.
+// True if `bad` is the first line of the section that disagrees with an earlier section, or with
+// a line above it in its own.
 pub spec fn is_first_clash(earlier: [Section], section: Section, bad: BadLine) -> Bool {
   if differs(earlier, section) {
     return bad.line_number == section.line_number and bad.mistake == :differs
@@ -72,6 +70,22 @@ pub spec fn is_first_in_file(earlier: [Section], sections: [Section], bad: BadLi
   any at, section in sections {
     all_agree(earlier + sections[..at]) and is_first_clash(earlier + sections[..at], section, bad)
   }
+}
+
+// True if one of a section's first `count` items has this name and role.
+spec fn gives_role(section: Section, count: Int, role: Role, name: Text) -> Bool {
+  if not (0 <= count <= section.items.size) { return false }
+  items = section.items[..count]
+  match role {
+    :flour => lists(items, :flour, name)
+    :outside_add => lists(items, :add, name) and name != section.name
+    :own_add => lists(items, :add, name) and name == section.name
+    :use => lists(items, :use, name)
+  }
+}
+
+spec fn has_role(sections: [Section], role: Role, name: Text) -> Bool {
+  any section in sections { gives_role(section, section.items.size, role, name) }
 }
 
 // True if each section has items, and each `use` names a section further down.

@@ -44,7 +44,8 @@ type Draft {
   // The sets and the map only save searching the sections.
   claim every name: Text { @section_names.has(name) == has_section(@sections, name) }
   claim every kind: Kind, name: Text {
-    @current_items.has((kind, name)) == (@sections.last() is some(last) and lists(last, kind, name))
+    @current_items.has((kind, name))
+      == (@sections.last() is some(last) and lists(last.items, kind, name))
   }
 
   claim every kind: Kind, name: Text {
@@ -154,8 +155,7 @@ fn used_names(sections: [Section]) -> Set<Text> {
     for at, item in section.items {
       invariant every name: Text {
         names.has(name)
-          == (any_lists(sections[..index], :use, name)
-            or any seen in section.items[..at] { seen.kind == :use and seen.name == name })
+          == (any_lists(sections[..index], :use, name) or lists(section.items[..at], :use, name))
       }
 
       if item.kind == :use { names.add(item.name) }

@@ -3,12 +3,12 @@ part of formula
 
 const max_list_size = 1 << 48
 
-pub spec fn lists(section: Section, kind: Kind, name: Text) -> Bool {
-  any item in section.items { item.kind == kind and item.name == name }
+pub spec fn lists(items: [Item], kind: Kind, name: Text) -> Bool {
+  any item in items { item.kind == kind and item.name == name }
 }
 
 pub spec fn any_lists(sections: [Section], kind: Kind, name: Text) -> Bool {
-  any section in sections { lists(section, kind, name) }
+  any section in sections { lists(section.items, kind, name) }
 }
 
 pub spec fn has_section(sections: [Section], name: Text) -> Bool {
@@ -63,7 +63,7 @@ pub spec fn mistake_in_line(above: [Section], line: Line?) -> Mistake? {
       current = above.last() else return :syntax
       if not amounts.is_percent(digits) { return :syntax }
       if amounts.read_percent(digits) is none { return :range }
-      if lists(current, kind, name) { return :duplicate }
+      if lists(current.items, kind, name) { return :duplicate }
       if kind == :flour and any_lists(above, :add, name) { return :conflict }
       if kind == :add and any_lists(above, :flour, name) { return :conflict }
       none

@@ -4,7 +4,7 @@ proof fn still_agree(earlier: [Section], section: Section) {
   require all_agree(earlier), not differs(earlier, section)
   require every at in 0..section.items.size { not conflicts(earlier, section, at) }
   require every name: Text {
-    not (lists(section, :flour, name) and lists(section, :add, name))
+    not (lists(section.items, :flour, name) and lists(section.items, :add, name))
   }
 
   claim all_agree(earlier + [section])
