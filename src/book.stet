@@ -88,6 +88,8 @@ fn Shelf.with_section(take self, section: Section) -> Shelf {
     }
 
     role = role_of(item, section)
+
+    // The roles give just the spec's conflicts.
     prove conflicts_with(@roles, role, item.name) == conflicts(@sections, section, at)
     if conflicts_with(@roles, role, item.name) {
       fail Failure.line(BadLine { line_number: item.line_number, mistake: :conflict })

@@ -1,79 +1,16 @@
 // Works out what to mix for a day's orders (R8 and R9), and all that goes into it.
-part proofs/day
+part day_rules, proofs/day
 
 import ./amounts { Grams, ItemPercent, max_dough_weight, max_input_bytes }
 import ./book { Book, adds_nothing_used }
 import ./failures { Failure }
 import ./formula { Section, has_section }
 import ./ingredients
-import ./mixes { Mix, Portion, is_mix_of, matches, weight_of, weight_without_uses }
+import ./mixes { Mix, Portion, is_mix_of, matches, portions_in, weight_of, weight_without_uses }
 import ./orders { Make, Orders }
-
-// A mix that's made. Its weight includes the loss, which is none if it has no `loss` line.
-pub data MadeMix { mix: Mix, loss: Grams? }
 
 // A row for each ingredient, with the flours first, and the sum of those rows.
 pub data Totals { rows: List<Portion>, weight: Grams }
-
-// The weights that these give are in tenths of a gram.
-pub spec fn all_pieces(makes: [Make]) -> Int {
-  makes.sum(make => make.count * make.piece_weight.units)
-}
-
-pub spec fn pieces_of(makes: [Make], name: Text) -> Int {
-  makes.sum(make => if make.name == name { make.count * make.piece_weight.units } else { 0 })
-}
-
-pub spec fn loss_of(made: MadeMix) -> Int { (made.loss else 0).units }
-pub spec fn all_losses(made_mixes: [MadeMix]) -> Int { made_mixes.sum(made => loss_of(made)) }
-
-pub spec fn portions_of(made_mixes: [MadeMix]) -> [Portion] {
-  made_mixes.flat_map(made => made.mix.portions)
-}
-
-// R8: a `make` names the mix, or one of the mixes uses it.
-pub spec fn is_called_for(makes: [Make], made_mixes: [MadeMix], name: Text) -> Bool {
-  (any make in makes { make.name == name })
-    or any portion in portions_of(made_mixes) { matches(portion, :use, name) }
-}
-
-pub spec fn is_made(made_mixes: [MadeMix], name: Text) -> Bool {
-  any made in made_mixes { made.mix.name == name }
-}
-
-pub spec fn is_each_made_once(made_mixes: [MadeMix]) -> Bool {
-  every i in 0..made_mixes.size {
-    every j in 0..i { made_mixes[j].mix.name != made_mixes[i].mix.name }
-  }
-}
-
-// P8: there's no `add` and `use` of one name, unless the `add` is in that name's own mix.
-pub spec fn adds_no_used_mix(made_mixes: [MadeMix]) -> Bool {
-  every made in made_mixes {
-    every added in made.mix.portions {
-      if added.kind == :add and added.name != made.mix.name {
-        not any used in portions_of(made_mixes) { matches(used, :use, added.name) }
-      }
-    }
-  }
-}
-
-// R9: its pieces, and all that the mixes use of it.
-pub spec fn need_of(makes: [Make], made_mixes: [MadeMix], name: Text) -> Int {
-  pieces_of(makes, name) + weight_of(portions_of(made_mixes), :use, name)
-}
-
-// R9: the loss is the least whole number of tenths that covers its percentage of the need.
-pub spec fn is_loss_on(loss: Grams?, need: Int, percent: ItemPercent?) -> Bool {
-  asked = percent else return loss is none
-  loss is some(weight) and 0 <= weight.units * 100_000 - need * asked.units < 100_000
-}
-
-// R9: the mix weighs the need plus the loss on that need.
-pub spec fn meets_need(made: MadeMix, need: Int, loss_percent: ItemPercent?) -> Bool {
-  opaque
-  made.mix.weight.units == need + loss_of(made) and is_loss_on(made.loss, need, loss_percent)
-}
 
 fn pieces_by_name(makes: [Make]) -> Map<Text, Grams> {
   proved require makes.size <= max_input_bytes
@@ -115,7 +52,7 @@ fn loss_on(need: Grams, percent: ItemPercent) -> Grams {
   Grams.units((need.units * percent.units).ceil_div(100_000))
 }
 
-fn weigh_with_loss(section: Section, need: Grams, loss_percent: ItemPercent?) -> MadeMix {
+fn weigh_with_loss(section: Section, need: Grams, loss_percent: ItemPercent?) -> Mix {
   proved require need >= 0, section.items.size > 0
   claim never panics
 
@@ -128,11 +65,11 @@ fn weigh_with_loss(section: Section, need: Grams, loss_percent: ItemPercent?) ->
   }
 
   claim if succeeds {
-    is_mix_of(result.mix, section) and meets_need(result, need.units, loss_percent)
+    is_mix_of(result, section) and meets_need(result, need.units, loss_percent)
   }
 
-  claim if succeeds { need <= result.mix.weight <= max_dough_weight }
-  claim if succeeds { result.mix.weight.units == need.units + loss_of(result) }
+  claim if succeeds { need <= result.weight <= max_dough_weight }
+  claim if succeeds { result.weight.units == need.units + loss_of(result) }
   claim if succeeds { (result.loss is none) == (loss_percent is none) }
 
   // This comes first, since the loss on a far larger need could overflow.
@@ -142,12 +79,12 @@ fn weigh_with_loss(section: Section, need: Grams, loss_percent: ItemPercent?) ->
   weight = need + (loss else 0)
   if weight > max_dough_weight { fail Failure.too_heavy }
 
-  MadeMix { mix: mixes.weigh(section, weight), loss }
+  mixes.weigh(section, weight, loss)
 }
 
 // Gives each mix that's made, in the book's order. A `use` only names a section further down, so
 // each section's need is complete by the time that it's reached.
-pub fn plan(book: Book, orders: Orders) -> List<MadeMix> {
+pub fn plan(book: Book, orders: Orders) -> List<Mix> {
   spec makes = orders.makes
   proved require every make in makes { has_section(book.sections, make.name) }
   claim never panics
@@ -159,22 +96,22 @@ pub fn plan(book: Book, orders: Orders) -> List<MadeMix> {
 
   claim if succeeds { is_each_made_once(result) }
   claim if succeeds {
-    every made in result {
-      any section in book.sections { is_mix_of(made.mix, section) }
+    every mix in result {
+      any section in book.sections { is_mix_of(mix, section) }
     }
   }
 
   // R9 and P5: each weighs its pieces, what's used of it and its loss, and is within the limit.
   claim if succeeds {
-    every made in result {
-      meets_need(made, need_of(makes, result, made.mix.name), orders.losses.get(made.mix.name))
-        and made.mix.weight <= max_dough_weight
+    every mix in result {
+      meets_need(mix, need_of(makes, result, mix.name), orders.losses.get(mix.name))
+        and mix.weight <= max_dough_weight
     }
   }
 
   // P5: the ingredients total the pieces and losses, so nothing is wasted and nothing runs short.
   claim if succeeds {
-    weight_without_uses(portions_of(result))
+    weight_without_uses(portions_in(result))
       == all_pieces(makes) + all_losses(result)
       <= Int.max_value()
   }
@@ -185,12 +122,12 @@ pub fn plan(book: Book, orders: Orders) -> List<MadeMix> {
   spec sections = book.sections
 
   // This only holds the mixes that are to be made, and haven't been weighed yet.
-  var needed = pieces_by_name(orders.makes), made_mixes = List<MadeMix>()
+  var needed = pieces_by_name(orders.makes), made_mixes = List<Mix>()
   for index, section in book.sections {
     invariant every _, weight in needed { weight >= 0 }
     invariant is_each_made_once(made_mixes)
-    invariant every made in made_mixes {
-      any above in 0..index { is_mix_of(made.mix, sections[above]) }
+    invariant every mix in made_mixes {
+      any above in 0..index { is_mix_of(mix, sections[above]) }
     }
 
     invariant every name: Text {
@@ -208,38 +145,38 @@ pub fn plan(book: Book, orders: Orders) -> List<MadeMix> {
         == need_of(makes, made_mixes, sections[later].name)
     }
 
-    invariant every made in made_mixes {
-      meets_need(made, need_of(makes, made_mixes, made.mix.name), orders.losses.get(made.mix.name))
+    invariant every mix in made_mixes {
+      meets_need(mix, need_of(makes, made_mixes, mix.name), orders.losses.get(mix.name))
     }
 
-    invariant every made in made_mixes {
-      made.mix.weight <= max_dough_weight and has_small_loss(made, orders)
+    invariant every mix in made_mixes {
+      mix.weight <= max_dough_weight and has_small_loss(mix, orders)
     }
 
-    invariant weight_without_uses(portions_of(made_mixes)) >= 0
+    invariant weight_without_uses(portions_in(made_mixes)) >= 0
     invariant needed.values().sum(weight => weight.units)
-        + weight_without_uses(portions_of(made_mixes))
+        + weight_without_uses(portions_in(made_mixes))
       == all_pieces(makes) + all_losses(made_mixes)
 
     proof losses_fit(made_mixes, orders)
     need = needed.swap_remove(section.name) else continue
-    made = weigh_with_loss(section, need, orders.losses.get(section.name))
-    prove every portion in made.mix.portions {
+    mix = weigh_with_loss(section, need, orders.losses.get(section.name))
+    prove every portion in mix.portions {
       if portion.kind == :use {
         any later in index + 1..sections.size { sections[later].name == portion.name }
       }
     }
 
-    prove every i in 0..=index { weight_of(made.mix.portions, :use, sections[i].name) == 0 }
-    prove weight_without_uses(made.mix.portions) >= 0
-    prove portions_of(made_mixes + [made]) == portions_of(made_mixes) + made.mix.portions
+    prove every i in 0..=index { weight_of(mix.portions, :use, sections[i].name) == 0 }
+    prove weight_without_uses(mix.portions) >= 0
+    prove portions_in(made_mixes + [mix]) == portions_in(made_mixes) + mix.portions
     prove every name: Text {
-      need_of(makes, made_mixes + [made], name)
-        == need_of(makes, made_mixes, name) + weight_of(made.mix.portions, :use, name)
+      need_of(makes, made_mixes + [mix], name)
+        == need_of(makes, made_mixes, name) + weight_of(mix.portions, :use, name)
     }
 
-    mixes.add_uses(edit needed, made.mix)
-    made_mixes.push(made)
+    mixes.add_uses(edit needed, mix)
+    made_mixes.push(mix)
   }
 
   prove needed.size == 0
@@ -248,8 +185,8 @@ pub fn plan(book: Book, orders: Orders) -> List<MadeMix> {
   made_mixes
 }
 
-pub fn add_up(made_mixes: [MadeMix]) -> Totals {
-  spec weighed = portions_of(made_mixes)
+pub fn add_up(made_mixes: [Mix]) -> Totals {
+  spec weighed = portions_in(made_mixes)
   proved require weight_without_uses(weighed) <= Int.max_value()
   claim never panics
 
@@ -275,7 +212,7 @@ pub fn add_up(made_mixes: [MadeMix]) -> Totals {
     == result.rows.sum(row => row.weight.units)
     == weight_without_uses(weighed)
 
-  portions = made_mixes.flat_map(made => made.mix.portions)
+  portions = made_mixes.flat_map(mix => mix.portions)
   prove every portion in portions { portion.weight >= 0 }
   merged = ingredients.merge(portions)
   prove every entry in merged { entry.weight >= 0 }

@@ -13,15 +13,15 @@ const breads = """
   add 1 salt
   """
 
-fn plan_for(text: Str) -> List<MadeMix> {
+fn plan_for(text: Str) -> List<Mix> {
   recipes = book.gather([FormulaFile { name: "breads.txt", formula: formula.read(breads) }])
   plan(recipes, orders.read(text, recipes))
 }
 
 // Each mix's name and weight, followed by any loss.
 fn weights(text: Str) -> List<Text> {
-  plan_for(text).map(made => {
-    "{made.mix.name} {made.mix.weight}{made.loss.map(loss => " ({loss})") else ""}"
+  plan_for(text).map(mix => {
+    "{mix.name} {mix.weight}{mix.loss.map(loss => " ({loss})") else ""}"
   })
 }
 

@@ -12,6 +12,9 @@ pub type Mix {
   pub readonly name: Text,
   pub readonly weight: Grams,
   pub readonly portions: List<Portion>,
+
+  // The part of the weight that a `loss` line adds, or none if there's no such line.
+  pub readonly loss: Grams? = none,
 }
   // What's weighed for a mix adds up to the mix's weight.
   claim @portions.sum(portion => portion.weight) == @weight
@@ -51,9 +54,9 @@ pub spec fn is_mix_of(mix: Mix, section: Section) -> Bool {
 }
 
 // Splits a section's weight among its items, in tenths of a gram (R2).
-pub fn weigh(section: Section, weight: Grams) -> Mix {
+pub fn weigh(section: Section, weight: Grams, loss: Grams?) -> Mix {
   proved require weight >= 0, section.items.size > 0
-  claim result.weight == weight and is_mix_of(result, section)
+  claim result.weight == weight and result.loss == loss and is_mix_of(result, section)
 
   tenths = shares.split(weight.units, section.items.map(item => item.percent.units))
   var portions = List<Portion>()
@@ -62,7 +65,7 @@ pub fn weigh(section: Section, weight: Grams) -> Mix {
   }
 
   prove portions.map(portion => portion.weight.units) == tenths
-  Mix { name: section.name, weight, portions }
+  Mix { name: section.name, weight, portions, loss }
 }
 
 // R10: the batch has each of the mix's items in order, with its own part of that item's weight.
@@ -215,7 +218,7 @@ pub fn scale(formula: Formula, dough_weight: DoughWeight) -> List<Mix> {
       == dough_weight.units
 
     weight = needed.swap_remove(section.name) else panic("a later section is used further up")
-    mix = weigh(section, weight)
+    mix = weigh(section, weight, loss: none)
     prove every portion in mix.portions {
       if portion.kind == :use {
         any later in index + 1..sections.size { sections[later].name == portion.name }

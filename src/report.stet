@@ -1,6 +1,6 @@
 // Lays out what's printed.
 import ./amounts { BatchCount, Grams }
-import ./day { MadeMix, Totals }
+import ./day { Totals }
 import ./mixes { Mix, Portion }
 import ./orders { Make }
 import ./overall { Overall }
@@ -33,7 +33,7 @@ pub fn render(mixes: [Mix], overall: Overall) -> Text {
 pub data Sheet {
   makes: List<Make>,
   batch_counts: Map<Text, BatchCount>,
-  made_mixes: List<MadeMix>,
+  made_mixes: List<Mix>,
   totals: Totals,
 }
 
@@ -41,13 +41,12 @@ pub data Sheet {
 data Use { weight: Grams, name: Str }
 
 // Groups the uses by the name of the mix that's used.
-fn uses_by_name(made_mixes: [MadeMix]) -> Map<Text, List<Use>> {
+fn uses_by_name(made_mixes: [Mix]) -> Map<Text, List<Use>> {
   var uses = Map<Text, List<Use>>()
-  for made in made_mixes {
-    for portion in made.mix.portions {
+  for mix in made_mixes {
+    for portion in mix.portions {
       if portion.kind == :use {
-        uses.get_or_insert(portion.name, [])
-          .push(Use { weight: portion.weight, name: made.mix.name })
+        uses.get_or_insert(portion.name, []).push(Use { weight: portion.weight, name: mix.name })
       }
     }
   }
@@ -70,22 +69,22 @@ pub fn render_sheet<E>(sheet: Sheet, write: fn(Str) fails E) {
   makes = sheet.makes.group_by(make => make.name)
   uses = uses_by_name(sheet.made_mixes)
   var text = ""
-  for made in sheet.made_mixes {
-    append_mix(edit text, made.mix)
-    if makes.get(made.mix.name) is some(own_makes) {
+  for mix in sheet.made_mixes {
+    append_mix(edit text, mix)
+    if makes.get(mix.name) is some(own_makes) {
       for make in own_makes { text.add("= make {make.count} {make.piece_weight}\n") }
     }
 
-    if uses.get(made.mix.name) is some(own_uses) {
+    if uses.get(mix.name) is some(own_uses) {
       for use in own_uses { text.add("= into {use.weight} {use.name}\n") }
     }
 
-    if made.loss is some(loss) { text.add("= loss {loss}\n") }
+    if mix.loss is some(loss) { text.add("= loss {loss}\n") }
     write_if_full(edit text, write)
 
-    count = sheet.batch_counts.get(made.mix.name) else continue
+    count = sheet.batch_counts.get(mix.name) else continue
     for number in 1..=count {
-      batch = mixes.batch_of(made.mix, count, number)
+      batch = mixes.batch_of(mix, count, number)
       text.add("= batch {number} {batch.weight}\n")
       append_portions(edit text, batch.portions)
       write_if_full(edit text, write)
