@@ -3,6 +3,7 @@ import ./book
 import ./command_line { DayArguments, ScaleArguments }
 import ./day
 import ./formula
+import ./ingredients
 import ./mixes
 import ./overall
 import ./reading { in_file, read_formula_file, read_formula_files, read_input, read_orders_file }
@@ -51,7 +52,7 @@ pub fn make_sheet(arguments: DayArguments) -> Sheet {
 
   claim if succeeds {
     day.plan returned result.made_mixes
-      and day.add_up(result.made_mixes) returned result.totals
+      and ingredients.add_up(result.made_mixes) returned result.totals
       and any read_orders_file(_, _) returned ordered {
         result.makes == ordered.makes and result.batch_counts == ordered.batch_counts
       }
@@ -68,6 +69,6 @@ pub fn make_sheet(arguments: DayArguments) -> Sheet {
   recipes = book.gather(read_formula_files(arguments.formula_files))
   ordered = in_file(arguments.orders_file, () => read_orders_file(arguments.orders_file, recipes))
   made_mixes = day.plan(recipes, ordered)
-  totals = day.add_up(made_mixes)
+  totals = ingredients.add_up(made_mixes)
   Sheet { makes: ordered.makes, batch_counts: ordered.batch_counts, made_mixes, totals }
 }

@@ -1,16 +1,12 @@
-// Works out what to mix for a day's orders (R8 and R9), and all that goes into it.
+// Works out what to mix for a day's orders (R8 and R9).
 part day_rules, proofs/day
 
 import ./amounts { Grams, ItemPercent, max_dough_weight, max_input_bytes }
 import ./book { Book, adds_nothing_used }
 import ./failures { Failure }
 import ./formula { Section, has_section }
-import ./ingredients
 import ./mixes { Mix, Portion, is_mix_of, matches, portions_in, weight_of, weight_without_uses }
 import ./orders { Make, Orders }
-
-// A row for each ingredient, with the flours first, and the sum of those rows.
-pub data Totals { rows: List<Portion>, weight: Grams }
 
 fn pieces_by_name(makes: [Make]) -> Map<Text, Grams> {
   proved require makes.size <= max_input_bytes
@@ -183,41 +179,4 @@ pub fn plan(book: Book, orders: Orders) -> List<Mix> {
   proof losses_fit(made_mixes, orders)
   proof mixes_add_nothing_used(made_mixes, sections)
   made_mixes
-}
-
-pub fn add_up(made_mixes: [Mix]) -> Totals {
-  spec weighed = portions_in(made_mixes)
-  proved require weight_without_uses(weighed) <= Int.max_value()
-  claim never panics
-
-  // R4: each ingredient has one row, with all of its weight, and there are no other rows.
-  claim every portion in weighed {
-    portion.kind == :use or any row in result.rows { matches(row, portion.kind, portion.name) }
-  }
-
-  claim every i in 0..result.rows.size {
-    every j in 0..i {
-      not matches(result.rows[j], result.rows[i].kind, result.rows[i].name)
-    }
-  }
-
-  claim every row in result.rows {
-    row.kind != :use
-      and row.weight.units == weight_of(weighed, row.kind, row.name)
-      and any portion in weighed { matches(portion, row.kind, row.name) }
-  }
-
-  // No weight is lost or counted twice.
-  claim result.weight.units
-    == result.rows.sum(row => row.weight.units)
-    == weight_without_uses(weighed)
-
-  portions = made_mixes.flat_map(mix => mix.portions)
-  prove every portion in portions { portion.weight >= 0 }
-  merged = ingredients.merge(portions)
-  prove every entry in merged { entry.weight >= 0 }
-  rows = merged.filter(row => row.kind == :flour) + merged.filter(row => row.kind == :add)
-  prove every row in rows { row.weight >= 0 }
-  prove rows.sum(row => row.weight.units) == merged.sum(row => row.weight.units)
-  Totals { rows, weight: Grams.units(rows.sum(row => row.weight.units)) }
 }

@@ -1,4 +1,5 @@
 import ./book { FormulaFile }
+import ./ingredients
 
 const breads = """
   [country]
@@ -59,8 +60,8 @@ test "a mix may weigh 1000000 g, with its loss and its uses, and no more" {
 }
 
 test "the ingredients are flours and then adds, and may total more than any mix" {
-  totals = add_up(plan_for("make 1 1000000 country\nmake 1 150001 levain"))
-  expect totals.rows.map(row => "{row.weight} {row.name}")
+  totals = ingredients.add_up(plan_for("make 1 1000000 country\nmake 1 150001 levain"))
+  expect (totals.flours + totals.adds).map(row => "{row.weight} {row.name}")
     == ["500000.0 wheat", "199999.5 rye", "449999.5 water", "2.0 salt"]
   expect totals.weight == 1_150_001
 }

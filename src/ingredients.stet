@@ -1,21 +1,12 @@
 // Adds up each ingredient over all of the mixes (R4).
+part ingredient_rules, proofs/ingredients
+
 import ./amounts { Grams }
-import ./mixes { Portion, matches, weight_of, weight_without_uses }
+import ./mixes { Mix, Portion, matches, portions_in, weight_of, weight_without_uses }
 import ./syntax { Kind }
 
-// Where an entry's ingredient first appears, or the list's size if it doesn't.
-pub spec fn first_place(portions: [Portion], entry: Portion) -> Int {
-  place_of(portions, entry.kind, entry.name)
-}
-
-spec fn place_of(portions: [Portion], kind: Kind, name: Text) -> Int {
-  portions.find_where(portion => matches(portion, kind, name)) else portions.size
-}
-
-// In tenths of a gram.
-pub spec fn flour_weight(portions: [Portion]) -> Int {
-  portions.sum(portion => if portion.kind == :flour { portion.weight.units } else { 0 })
-}
+// An entry for each ingredient, with what the flours weigh and what all of them do.
+pub data Totals { flours: List<Portion>, adds: List<Portion>, total_flour: Grams, weight: Grams }
 
 // Gives one entry for each ingredient, in order of first appearance.
 pub fn merge(portions: [Portion]) -> List<Portion> {
@@ -92,4 +83,57 @@ pub fn merge(portions: [Portion]) -> List<Portion> {
 
   totals.entry_list()
     .map(entry => Portion { kind: entry.key.0, name: entry.key.1, weight: entry.value })
+}
+
+// `merge` takes any portions, as P3 says. These are ones whose sums can't overflow.
+fn merge_weighed(portions: [Portion]) -> List<Portion> {
+  proved require weight_without_uses(portions) <= Int.max_value(),
+    every portion in portions { portion.weight >= 0 }
+  claim never panics
+
+  merge(portions)
+}
+
+fn total_weight(portions: [Portion]) -> Grams {
+  spec total = portions.sum(portion => portion.weight.units)
+  proved require total <= Int.max_value(), every portion in portions { portion.weight >= 0 }
+  claim never panics
+  claim result.units == total
+
+  Grams.units(portions.sum(portion => portion.weight.units))
+}
+
+// Gives the ingredients of the overall formula, or of a day's sheet.
+pub fn add_up(mixes: [Mix]) -> Totals {
+  spec weighed = portions_in(mixes)
+  proved require weight_without_uses(weighed) <= Int.max_value()
+  claim never panics
+  claim lists_each_once(result.flours, :flour, weighed)
+  claim lists_each_once(result.adds, :add, weighed)
+  claim every flour in result.flours { flour.weight >= 0 }
+  claim every add in result.adds { 0 <= add.weight <= result.weight }
+
+  // No weight is lost or counted twice.
+  claim result.total_flour.units
+    == result.flours.sum(flour => flour.weight.units)
+    == flour_weight(weighed)
+  claim result.weight.units
+    == result.total_flour.units + result.adds.sum(add => add.weight.units)
+    == weight_without_uses(weighed)
+
+  portions = mixes.flat_map(mix => mix.portions)
+  prove every portion in portions { portion.weight >= 0 }
+  merged = merge_weighed(portions)
+  prove every entry in merged { entry.weight >= 0 }
+  proof kinds_add_up(merged)
+  proof kind_is_listed_once(:flour, merged, portions)
+  proof kind_is_listed_once(:add, merged, portions)
+
+  flours = merged.filter(entry => entry.kind == :flour)
+  adds = merged.filter(entry => entry.kind == :add)
+  prove every flour in flours { flour.weight >= 0 }
+  prove every add in adds { add.weight >= 0 }
+  total_flour = total_weight(flours)
+  weight = total_flour + total_weight(adds)
+  Totals { flours, adds, total_flour, weight }
 }

@@ -1,9 +1,7 @@
 // The overall formula, in which all of the flour counts once as 100%.
-part proofs/overall
-
 import ./amounts { Grams, max_dough_weight }
 import ./failures { Failure }
-import ./ingredients { first_place, flour_weight }
+import ./ingredients { flour_weight, lists_each_once }
 import ./mixes { Mix, Portion, matches, portions_in, weight_of, weight_without_uses }
 import ./shares
 import ./syntax { Kind }
@@ -15,25 +13,6 @@ pub data Row { ingredient: Portion, percentage: PrintedPercent }
 pub data Overall { flours: List<Row>, adds: List<Row>, total_flour: Grams }
 
 const all_flour: PrintedPercent = 100
-
-// R4: the rows have each ingredient of one kind once, with all of its weight, in order of first
-// appearance.
-pub spec fn lists_each_once(rows: [Row], kind: Kind, portions: [Portion]) -> Bool {
-  opaque
-  (every portion in portions {
-    portion.kind != kind or any row in rows { row.ingredient.name == portion.name }
-  })
-    and (every row in rows {
-      row.ingredient.kind == kind
-        and row.ingredient.weight.units == weight_of(portions, kind, row.ingredient.name)
-        and any portion in portions { matches(portion, kind, row.ingredient.name) }
-    })
-    and every i in 0..rows.size {
-      every j in 0..i {
-        first_place(portions, rows[j].ingredient) < first_place(portions, rows[i].ingredient)
-      }
-    }
-}
 
 // R5: the rows split 100.0 by their own weights.
 pub spec fn splits_all_flour(rows: [Row]) -> Bool {
@@ -55,6 +34,8 @@ pub spec fn is_percentage_of(
     <= total_flour.units
 }
 
+pub spec fn ingredients_in(rows: [Row]) -> [Portion] { rows.map(row => row.ingredient) }
+
 // In tenths of a gram.
 pub spec fn weight_in(rows: [Row]) -> Int { rows.sum(row => row.ingredient.weight.units) }
 
@@ -63,7 +44,7 @@ fn rows_for_flours(flours: [Portion]) -> List<Row> {
   proved require (every flour in flours { flour.weight >= 0 }),
     flours.sum(flour => flour.weight.units) > 0
   claim result.sum(row => row.percentage) == 100
-  claim result.map(row => row.ingredient) == flours and splits_all_flour(result)
+  claim ingredients_in(result) == flours and splits_all_flour(result)
   claim weight_in(result) == flours.sum(flour => flour.weight.units)
 
   tenths = shares.split(all_flour.units, flours.map(flour => flour.weight.units))
@@ -89,7 +70,7 @@ fn percent_of_flour(weight: Grams, total_flour: Grams) -> PrintedPercent {
 fn rows_for_adds(adds: [Portion], total_flour: Grams) -> List<Row> {
   proved require total_flour > 0, every add in adds { 0 <= add.weight <= max_dough_weight }
   claim never panics
-  claim result.map(row => row.ingredient) == adds
+  claim ingredients_in(result) == adds
   claim weight_in(result) == adds.sum(add => add.weight.units)
   claim every row in result {
     is_percentage_of(row.percentage, row.ingredient.weight, total_flour)
@@ -98,33 +79,17 @@ fn rows_for_adds(adds: [Portion], total_flour: Grams) -> List<Row> {
   adds.map(add => Row { ingredient: add, percentage: percent_of_flour(add.weight, total_flour) })
 }
 
-// Adds up portions of one dough, so the sum can't overflow.
-fn total_weight(portions: [Portion]) -> Grams {
-  spec total = portions.sum(portion => portion.weight.units)
-  proved require total <= max_dough_weight.units, every portion in portions { portion.weight >= 0 }
-  claim never panics
-  claim result.units == total
-
-  Grams.units(portions.sum(portion => portion.weight.units))
-}
-
-// Merges portions that make up one dough, so none of the sums can overflow.
-fn merge_dough(portions: [Portion]) -> List<Portion> {
-  proved require weight_without_uses(portions) <= max_dough_weight.units,
-    every portion in portions { portion.weight >= 0 }
-  claim never panics
-
-  ingredients.merge(portions)
-}
-
 pub fn summarize(mixes: [Mix]) -> Overall {
   spec weighed = portions_in(mixes)
   proved require weight_without_uses(weighed) <= max_dough_weight.units
   claim never panics
   claim if flour_weight(weighed) == 0 { fails Failure.too_small } else { succeeds }
 
-  claim if succeeds { lists_each_once(result.flours, :flour, weighed) }
-  claim if succeeds { lists_each_once(result.adds, :add, weighed) }
+  claim if succeeds {
+    lists_each_once(ingredients_in(result.flours), :flour, weighed)
+  }
+
+  claim if succeeds { lists_each_once(ingredients_in(result.adds), :add, weighed) }
 
   // No weight is lost or counted twice.
   claim if succeeds {
@@ -144,27 +109,13 @@ pub fn summarize(mixes: [Mix]) -> Overall {
     }
   }
 
-  portions = mixes.flat_map(mix => mix.portions)
-  prove every portion in portions { portion.weight >= 0 }
-  merged = merge_dough(portions)
-  prove every entry in merged { entry.weight >= 0 }
-  prove every entry in merged { entry.weight <= max_dough_weight }
-  flours = merged.filter(ingredient => ingredient.kind == :flour)
-  adds = merged.filter(ingredient => ingredient.kind == :add)
-  proof kinds_add_up(merged)
-  prove every flour in flours { flour.weight >= 0 }
-  prove every add in adds { add.weight >= 0 }
-  total_flour = total_weight(flours)
-  prove total_flour.units == flour_weight(weighed)
+  totals = ingredients.add_up(mixes)
+  total_flour = totals.total_flour
   if total_flour == 0 { fail Failure.too_small }
 
-  overall = Overall {
-    flours: rows_for_flours(flours),
-    adds: rows_for_adds(adds, total_flour),
+  Overall {
+    flours: rows_for_flours(totals.flours),
+    adds: rows_for_adds(totals.adds, total_flour),
     total_flour,
   }
-
-  proof rows_list_each_once(overall.flours, :flour, merged, portions)
-  proof rows_list_each_once(overall.adds, :add, merged, portions)
-  overall
 }

@@ -1,6 +1,6 @@
 // Lays out what's printed.
 import ./amounts { BatchCount, Grams }
-import ./day { Totals }
+import ./ingredients { Totals }
 import ./mixes { Mix, Portion }
 import ./orders { Make }
 import ./overall { Overall }
@@ -92,7 +92,8 @@ pub fn render_sheet<E>(sheet: Sheet, write: fn(Str) fails E) {
   }
 
   text.add("= ingredients\n")
-  append_portions(edit text, sheet.totals.rows)
+  append_portions(edit text, sheet.totals.flours)
+  append_portions(edit text, sheet.totals.adds)
   text.add("= total {sheet.totals.weight}\n")
   write(text)
 }

@@ -1,4 +1,4 @@
-part of overall
+part of ingredients
 
 // Each entry of a merged list is either a flour or an add.
 proof fn kinds_add_up(merged: [Portion]) {
@@ -11,10 +11,10 @@ proof fn kinds_add_up(merged: [Portion]) {
 }
 
 // The requirements on `merged` are what `merge` claims.
-proof fn rows_list_each_once(rows: [Row], kind: Kind, merged: [Portion], portions: [Portion]) {
+proof fn kind_is_listed_once(kind: Kind, merged: [Portion], portions: [Portion]) {
   spec chosen = merged.filter(entry => entry.kind == kind)
 
-  require kind != :use, rows.map(row => row.ingredient) == chosen
+  require kind != :use
   require every portion in portions {
     portion.kind == :use or any entry in merged { matches(entry, portion.kind, portion.name) }
   }
@@ -30,7 +30,7 @@ proof fn rows_list_each_once(rows: [Row], kind: Kind, merged: [Portion], portion
     }
   }
 
-  claim lists_each_once(rows, kind, portions)
+  claim lists_each_once(chosen, kind, portions)
 
   prove every i in 0..chosen.size {
     every j in 0..i {
