@@ -5,7 +5,7 @@ part book_rules, proofs/book
 
 import ./failures { BadFile, BadLine, Failure }
 import ./formula {
-  Formula, Item, Section, any_lists, has_distinct_names, has_no_conflict, has_section, is_unknown,
+  Formula, Item, Section, any_lists, has_distinct_names, has_no_conflict, has_section, is_complete,
   lists,
 }
 

@@ -88,13 +88,6 @@ spec fn has_role(sections: [Section], role: Role, name: Text) -> Bool {
   any section in sections { gives_role(section, section.items.size, role, name) }
 }
 
-// True if each section has items, and each `use` names a section further down.
-pub spec fn is_complete(sections: [Section]) -> Bool {
-  every index, section in sections {
-    section.items.size > 0 and every item in section.items { not is_unknown(sections, index, item) }
-  }
-}
-
 // Leaves out each section whose name comes again later.
 pub spec fn last_appearances(sections: [Section]) -> [Section] {
   first = sections.first() else return []

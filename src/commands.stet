@@ -4,10 +4,10 @@ import ./command_line { DayArguments, ScaleArguments }
 import ./day
 import ./formula
 import ./ingredients
-import ./mixes
 import ./overall
 import ./reading { in_file, read_formula_file, read_formula_files, read_input, read_orders_file }
 import ./report { Sheet }
+import ./scaling
 
 pub fn make_report(arguments: ScaleArguments) -> Text {
   // Each step is given what the one before it returned.
@@ -16,12 +16,12 @@ pub fn make_report(arguments: ScaleArguments) -> Text {
     any read_input(_) returned input { source == input }
   }
 
-  claim before mixes.scale(given, dough_weight) {
+  claim before scaling.scale(given, dough_weight) {
     formula.read returned given and dough_weight == arguments.dough_weight
   }
 
   claim before report.render(shown, summary) {
-    (any mixes.scale(_, _) returned scaled { shown == scaled })
+    (any scaling.scale(_, _) returned scaled { shown == scaled })
       and overall.summarize(shown) returned summary
   }
 
@@ -34,7 +34,7 @@ pub fn make_report(arguments: ScaleArguments) -> Text {
   }
 
   input = read_input(arguments.file)
-  scaled = mixes.scale(formula.read(input), arguments.dough_weight)
+  scaled = scaling.scale(formula.read(input), arguments.dough_weight)
   report.render(scaled, overall.summarize(scaled))
 }
 

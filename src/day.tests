@@ -1,5 +1,6 @@
 import ./book { FormulaFile }
 import ./ingredients
+import ./failures { Failure }
 
 const breads = """
   [country]

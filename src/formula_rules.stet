@@ -156,3 +156,10 @@ pub spec fn is_first_mistake(sections: [Section], bad: BadLine) -> Bool {
       and every above in 0..index { is_sound(sections, above) }
   }
 }
+
+// True if each section has items, and each `use` names a section further down.
+pub spec fn is_complete(sections: [Section]) -> Bool {
+  every index, section in sections {
+    section.items.size > 0 and every item in section.items { not is_unknown(sections, index, item) }
+  }
+}

@@ -1,8 +1,8 @@
-// Scales a formula to a dough weight, which gives what to weigh for each mix.
+// What to weigh for one mix of a given weight (R2), and for each of its batches (R10).
 part proofs/mixes
 
-import ./amounts { BatchCount, DoughWeight, Grams }
-import ./formula { Formula, Section, any_lists }
+import ./amounts { BatchCount, Grams }
+import ./formula { Section }
 import ./shares
 import ./syntax { Kind }
 
@@ -121,116 +121,4 @@ pub proof fn batches_add_up(mix: Mix, count: BatchCount, batches: [Mix]) {
   }
 
   first_items_add_up(mix, batches, mix.portions.size)
-}
-
-// Adds what a mix uses of other sections to the weights that are needed of them.
-pub fn add_uses(edit needed: Map<Text, Grams>, mix: Mix) {
-  proved require (every _, weight in needed { weight >= 0 }),
-    needed.values().sum(weight => weight.units) + mix.weight.units <= Int.max_value()
-  claim never panics
-  claim every _, weight in needed { weight >= 0 }
-  claim every name: Text {
-    needed.has(name)
-      == ((old needed).has(name) or any portion in mix.portions { matches(portion, :use, name) })
-  }
-
-  claim every name: Text {
-    (needed.get(name) else 0).units
-      == ((old needed).get(name) else 0).units + weight_of(mix.portions, :use, name)
-  }
-
-  claim needed.values().sum(weight => weight.units) + weight_without_uses(mix.portions)
-    == (old needed).values().sum(weight => weight.units) + mix.weight.units
-
-  for at, portion in mix.portions {
-    invariant every _, weight in needed { weight >= 0 }
-    invariant every name: Text {
-      needed.has(name)
-        == ((old needed).has(name) or any seen in mix.portions[..at] { matches(seen, :use, name) })
-    }
-
-    invariant every name: Text {
-      (needed.get(name) else 0).units
-        == ((old needed).get(name) else 0).units + weight_of(mix.portions[..at], :use, name)
-    }
-
-    invariant needed.values().sum(weight => weight.units) + weight_without_uses(mix.portions[..at])
-      == (old needed).values().sum(weight => weight.units)
-        + mix.portions[..at].sum(seen => seen.weight.units)
-
-    if portion.kind == :use { needed.get_or_insert(portion.name, 0) += portion.weight }
-  }
-}
-
-// Gives a mix for each section. A `use` only names a section further down, so each section's weight
-// is complete by the time that it's reached.
-pub fn scale(formula: Formula, dough_weight: DoughWeight) -> List<Mix> {
-  claim never panics
-  claim result.size == formula.sections.size
-  claim every i, section in formula.sections { is_mix_of(result[i], section) }
-
-  // R1: the first mix is the dough, and each other weighs just what all of the mixes use of it.
-  claim result[0].weight == dough_weight
-  claim every i in 1..result.size {
-    result[i].weight.units == weight_of(portions_in(result), :use, result[i].name)
-  }
-
-  // The ingredients add up to the dough, so nothing is wasted and nothing runs short.
-  claim weight_without_uses(portions_in(result)) == dough_weight.units
-
-  spec sections = formula.sections
-
-  // This only holds the sections that haven't been weighed yet.
-  var needed = Map<Text, Grams>(), mixes = List<Mix>()
-  needed[formula.sections[0].name] = dough_weight
-  for index, section in formula.sections {
-    invariant mixes.size == index and every i in 0..index { is_mix_of(mixes[i], sections[i]) }
-    invariant every _, weight in needed { weight >= 0 }
-    invariant every name: Text {
-      if needed.has(name) {
-        any later in index..sections.size { sections[later].name == name }
-      }
-    }
-
-    invariant every later in index..sections.size {
-      if later == 0 or any_lists(sections[..index], :use, sections[later].name) {
-        needed.has(sections[later].name)
-      }
-    }
-
-    invariant if index == 0 {
-      needed.get(sections[0].name) == dough_weight
-    } else {
-      mixes[0].weight == dough_weight
-    }
-
-    invariant every later in max(index, 1)..sections.size {
-      (needed.get(sections[later].name) else 0).units
-        == weight_of(portions_in(mixes), :use, sections[later].name)
-    }
-
-    invariant every i in 1..index {
-      mixes[i].weight.units == weight_of(portions_in(mixes), :use, mixes[i].name)
-    }
-
-    invariant weight_without_uses(portions_in(mixes)) >= 0
-    invariant needed.values().sum(weight => weight.units) + weight_without_uses(portions_in(mixes))
-      == dough_weight.units
-
-    weight = needed.swap_remove(section.name) else panic("a later section is used further up")
-    mix = weigh(section, weight, loss: none)
-    prove every portion in mix.portions {
-      if portion.kind == :use {
-        any later in index + 1..sections.size { sections[later].name == portion.name }
-      }
-    }
-
-    prove every i in 0..=index { weight_of(mix.portions, :use, sections[i].name) == 0 }
-    prove portions_in(mixes + [mix]) == portions_in(mixes) + mix.portions
-    add_uses(edit needed, mix)
-    mixes.push(mix)
-  }
-
-  prove needed.size == 0
-  mixes
 }

@@ -1,9 +1,9 @@
 import ./amounts { DoughWeight }
 import ./formula
-import ./mixes
+import ./scaling
 
 fn overall_of(text: Str, dough_weight: DoughWeight) -> Overall {
-  summarize(mixes.scale(formula.read(text), dough_weight))
+  summarize(scaling.scale(formula.read(text), dough_weight))
 }
 
 fn describe(rows: [Row]) -> Text {
