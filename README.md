@@ -1,12 +1,15 @@
 # bakers
 
-Scales a bread formula with nested preferments to a dough weight. It prints what to weigh for each
-mix, and then the overall formula, with all of the flour counted once as 100%. It can also
-plan a day's bake from several formulas.
+`bakers` tells you what to weigh when you make bread. You give it a formula in baker's percentages
+and the weight of dough that you want. It gives you the grams of each ingredient, for the dough and
+for each preferment, such as a levain, that goes into it. It can also plan a whole day's bake from
+several formulas.
 
-`stet build -o tmp/bakers` builds it. `bakers GRAMS [FILE]` reads FILE, or else standard input.
+To build it, run `stet build -o tmp/bakers` in this folder.
 
-    $ cat loaf.txt
+## Writing a formula
+A formula is a text file. To follow the examples, save this one as `loaf.txt`:
+
     [dough]
     flour 100 wheat
     add 60 water
@@ -15,6 +18,35 @@ plan a day's bake from several formulas.
     [levain]
     flour 100 rye
     add 100 water
+
+A name in square brackets starts a section, which is the recipe for one mix. The first section is
+the dough. Each line under it is an item, which has a kind, a percentage and a name:
+- `flour` is one of that mix's flours.
+- `add` is any other ingredient.
+- `use` is another mix, whose section has to be further down. Each section after the first has to be
+  used in this way.
+
+The numbers are percentages of the section's own flour, so **a section's flours have to total 100**.
+For each 100 g of wheat, this dough takes 60 g of water and 50 g of levain, and the levain is equal
+weights of rye and water. For two flours, you could write `flour 80 wheat` and `flour 20 spelt`. A
+later section, such as a soaker, may have no flour, and then its numbers are just proportions.
+
+Write a percentage without a `%`, and with decimals for any fraction, as in `add 1.5 yeast`. Both
+`add 1 1/2 yeast` and `add 1 ½ yeast` are refused, since the fraction would become part of the name.
+`00 flour` and `50/50 blend` are good names, and a section may be called `[1/2 sheet]`.
+
+A `#` starts a comment, so it can't be part of a name. A line such as `flour 100 blend #1`, whose
+first `#` has a digit right after it, is refused, so write `blend 1`. On a line of its own,
+`#1 oven` is just a comment.
+
+If you paste text from elsewhere, its no-break, thin and wide spaces count as plain ones. A line is
+refused if it has a control character other than a tab, a line or paragraph separator, a zero-width
+space or a stray byte order mark, even in a comment.
+
+## Scaling a formula
+Run `bakers GRAMS FILE`, where GRAMS is the weight of dough that you want. If you leave out FILE, it
+reads the formula from standard input.
+
     $ tmp/bakers 2100 loaf.txt
     [dough] 2100.0
     flour 1000.0 wheat
@@ -29,19 +61,22 @@ plan a day's bake from several formulas.
     add 850.0 68.0% water
     = flour 1250.0
 
-A failure is one line on standard error, such as `line 3: syntax`, except as [Limits](#limits) says.
-The exit code is 2 for bad arguments or input that can't be read, and otherwise 1.
-[SPEC.md](SPEC.md) has the format and the failures, and [NOTES.md](NOTES.md) has the choices that it
-left open.
+It first lists what to weigh for each mix, in grams. The lines after `= overall` add up each
+ingredient over all of the mixes, and count all of the flour as 100%. So with its levain, this loaf
+has 1250 g of flour and 68% water.
 
-## A day's bake
-`bakers day ORDERS FILE...` prints one sheet for all of the day's pieces. Sections of one name in
-several files are one mix, which is made once, so they have to agree.
+## Planning a day
+List what you want to bake in an orders file. Save this one as `orders.txt`:
 
-    $ cat orders.txt
     make 2 1000 dough   # two pieces of 1000 g
     make 1 100 levain   # kept back
     loss 5 dough        # mix 5% more than is needed
+
+A `make` line asks for a number of pieces of one weight, from any section. A `loss` line allows for
+what sticks to that mix's bowl. Names and comments are written as they are in a formula.
+
+Then run `bakers day`, with the orders first and one or more formulas after them:
+
     $ tmp/bakers day orders.txt loaf.txt
     [dough] 2100.0
     flour 1000.0 wheat
@@ -60,19 +95,25 @@ several files are one mix, which is made once, so they have to agree.
     add 900.0 water
     = total 2200.0
 
+The sheet lists what to weigh for each mix, and then where that mix goes. Here 100 g of the levain
+is kept back, and 500 g goes into the dough. It ends with all of the ingredients for the day.
+
+### Loss
 A loss is added to the need, and isn't a share of what's mixed. So `make 100 1000 dough` with
 `loss 5 dough` mixes 105000 g. If 5% of that sticks to the bowl, you're 250 g short, and it takes
 `loss 5.264 dough` to cover it.
 
-A failure in a file begins with that file's name, as in `orders.txt: line 3: unknown`.
+### Batches
+If a mix is too big for your mixer, a `batches` line divides it:
 
-Only a `use` has more of a mix made. So if the files have both `use 50 levain` and `add 20 levain`,
-the later line is a `conflict`, whatever is ordered. `[levain]` itself may still hold yesterday's
-`add 20 levain`. `bakers GRAMS` doesn't make this check.
-
-A mix that's too big for the mixer can be made in up to 100 batches. With `batches 2 dough` in those
-orders, these lines follow the dough's `= loss`, and the rest of the sheet stays as it was:
-
+    $ echo 'batches 2 dough' >> orders.txt
+    $ tmp/bakers day orders.txt loaf.txt
+    [dough] 2100.0
+    flour 1000.0 wheat
+    add 600.0 water
+    use 500.0 levain
+    = make 2 1000.0
+    = loss 100.0
     = batch 1 1050.0
     flour 500.0 wheat
     add 300.0 water
@@ -81,31 +122,52 @@ orders, these lines follow the dough's `= loss`, and the rest of the sheet stays
     flour 500.0 wheat
     add 300.0 water
     use 250.0 levain
+    [levain] 600.0
+    flour 300.0 rye
+    add 300.0 water
+    = make 1 100.0
+    = into 500.0 dough
+    = ingredients
+    flour 1000.0 wheat
+    flour 300.0 rye
+    add 900.0 water
+    = total 2200.0
 
-If an item doesn't divide evenly, its spare tenths go to the earliest batches. A batch weighs the
-sum of its items, so the first can outweigh the last by 0.1 g for each item.
+If an item doesn't divide evenly, its spare tenths of a gram go to the earliest batches. A batch
+weighs the sum of its items, so the first can outweigh the last by 0.1 g for each item.
 
-## Numbers in names
-A `flour` or `add` whose name begins with a fraction, as in `add 1 1/2 yeast` or `add 1 ½ yeast`, is
-a `syntax` mistake. Write `add 1.5 yeast`. `00 flour` and `50/50 blend` are good names, and a
-section may be called `[1/2 sheet]`.
+### Several formulas
+Sections of one name in several files are one mix, which is made once. So they have to have the same
+items and percentages, in the same order. Give each different dough its own name.
 
-A `#` starts a comment, so it can't be part of a name. If a line's first `#` has a digit right after
-it, as in `flour 100 blend #1`, that's `syntax` too, in formulas and orders. Write `blend 1`, or
-`# 1` for a comment. `#1 oven` on its own line is just a comment.
+Writing `add 20 levain` doesn't have any more levain made, as a `use` does. So if a day's formulas
+have both an `add` and a `use` of one name, the later line is refused as a `conflict`, whatever is
+ordered. `[levain]` itself may still hold yesterday's `add 20 levain`. Scaling one formula doesn't
+make this check.
 
-## Pasted text
-A line is a `syntax` mistake if it holds a control character other than a tab, such as a CR with no
-LF after it, or a line or paragraph separator, a zero-width space or a stray byte order mark. That
-goes for comments too. No-break, thin and wide spaces count as plain ones. SPEC.md lists them all.
+## When something is wrong
+If a file has a mistake, you get no weights. One line on standard error names the first mistake, such
+as `line 3: syntax` for a line that isn't written as above. When you plan a day, the file's name
+comes first, as in `orders.txt: line 3: unknown` for a section that no formula has. The exit code is
+2 for bad arguments or input that can't be read, and 1 for any other failure.
 
-Every other character stays as it is, and names are compared byte for byte. So `Water` isn't
-`water`, and other names that look alike, such as an accent typed in two ways, are still different
-ingredients.
+[SPEC.md](SPEC.md) explains each failure's word, and has the whole format. [NOTES.md](NOTES.md) has
+the rules that must always hold, and the choices that the spec left open.
 
 ## Limits
+- A file can have up to 1 MiB (1,048,576 bytes).
+- A dough or a piece can weigh from 0.1 to 1000000 g, with at most one decimal. No mix can weigh
+  more than that, even in batches.
+- A percentage can be from 0.001 to 10000, with up to three decimals.
+- One `make` line can ask for up to 100000 pieces, and a mix can have up to 100 batches.
 - A tiny item can print as 0.0 g, in a mix or in one of its batches, with no warning.
 - A space ends a number, so `add 1 000 water` is 1% of `000 water`.
+- Not every fraction is caught. `add 1 11/16 yeast` and `add 1 1 / 2 yeast` are still read as 1%,
+  with the fraction as part of the name.
+- A `#` with a space after it always starts a comment, so `blend # 1` is still read as `blend`.
+- Names are compared byte for byte, so `Water` isn't `water`. Names that look alike are different
+  ingredients too, if an accent is typed in two ways, or if one has an unseen character that SPEC.md
+  doesn't name, such as a soft hyphen.
 - A file that's cut short may still be accepted, since the format has no end mark.
 - A readable file can be refused as `unreadable`, with a `Limits: denied a read…` line before the
   error. The program may only read what its arguments name, and that line comes from Stet's check of
@@ -114,119 +176,36 @@ ingredients.
     folder with a shorter path, or give one formula on standard input, as in `bakers 1 < f`.
   - A link to the file is switched while it's being opened. Run the command again.
 
-## What's proved
-The proofs cover the steps between reading a file's lines and printing the answer. Cutting a file
-into lines, picking out a line's words and numbers, and laying out what's printed are only tested.
-R1, P1 and so on are the rules and promises in SPEC.md.
+## What's proved, and what's only tested
+The program is written in Stet, which can prove that a claim about the code holds for every input.
+The proofs cover the steps between reading a file's lines and laying out the answer:
+- The items of a mix add up to its weight. Each is its exact share rounded down to a tenth of a
+  gram, or a tenth more, and the spare tenths go to the items that rounding took the most from.
+- Each mix weighs exactly what you asked for, plus what other mixes use of it, plus any loss. A day
+  makes just the mixes that are called for, once each.
+- Each ingredient is listed once, with all of its weight. In the overall formula, the flours total
+  100.0%, and every other percentage is of that same total flour.
+- A mix's batches have equal shares of each item, to a tenth of a gram, and add up to that mix.
+- A formula or an orders file with a mistake gives no weights, and is refused for its first one.
+  Any other is read as just what its lines say. No file is accepted with a refused character or a
+  `blend #1` in it, and the kind of space never changes how a line is read.
+- A day's formulas are only put together if they agree. Its mixes never have an `add` and a `use` of
+  one name, unless the `add` is in that name's own mix.
+- The program exits with 0 just when nothing failed. No input makes it crash, so long as memory
+  lasts and the system's own calls don't crash or hang.
 
-**Unseen characters and comments:**
-- A formula or an orders file is never accepted if any of its lines holds a refused character, even
-  in a comment.
-- Nor is one accepted if a line's first `#` has an ASCII digit right after it, and anything but
-  spaces before it.
-- A line is read the same whichever of the spec's spaces stands in place of a plain one.
+The rest is only tested, by examples and by comparing generated formulas and days with a second,
+plain version of the spec. That includes:
+- Reading the arguments and files, cutting a file into lines, and picking out a line's words and
+  numbers, including what counts as a fraction. The proofs rely on the program's own code for these,
+  so they wouldn't notice a slip there.
+- The text and order of what's printed, and that all of a day's sheet is written, with each batch
+  under the right mix.
+- Which of several files' failures comes first, how a failure is worded, and its exit code.
+- That a day within the weight limit is never refused as too heavy.
+- That reordering the files or the orders never changes a weight, and that a `batches` line changes
+  no other line.
 
-**Reading a formula:**
-- A formula with mistakes is refused for the first one in the spec's order, with that mistake's word
-  and line. That line is in the file, and isn't one that's skipped as blank.
-- Any other formula is read as just the sections and items that its lines hold, in order. There has
-  to be at least one section.
-- In a formula that's been read, no section is empty, nothing is repeated, and no ingredient is both
-  a flour and an add. The flours total 100 in the dough and in each other section that has any. Each
-  `use` names a section further down, and each later section is used further up.
-- No formula is accepted with a flour or an add whose name begins with a fraction. Telling what's a
-  fraction is only tested.
-
-**Splitting** (R3):
-- There's one part for each share, and the parts add up to the total (P1). Each part is its exact
-  share rounded down, or one more (P2).
-- The leftover units go to the largest remainders, earliest first on ties.
-- No part is negative, and a share of zero gets nothing.
-
-**The mixes of one formula:**
-- Each section has one mix, with a weight for each of its items, under that item's kind and name.
-  Those weights are the mix's weight split by the items' own percentages (R2), so they add up to it.
-- The first mix weighs GRAMS, and each other weighs exactly what the mixes use of it (R1). The
-  flours and adds of all the mixes add up to GRAMS.
-
-**The overall formula:**
-- Merging items gives exactly one entry for each kind and name other than a `use`, which weighs the
-  sum of the matching items (P3).
-- Each flour and each add has one row, with all of its weight, in order of first appearance (R4).
-  There are no other rows, and no weight is lost, so the rows add up to GRAMS.
-- The total flour is all of the flour in every mix. The dough is `too-small` just when that's zero.
-- The flours' percentages split 100.0 by their own weights (R5). Each add's percentage is its own
-  weight over that same total flour, rounded half up (R6).
-
-**A day's files:**
-- Formulas are only put together if sections of one name are alike, no ingredient is both a flour
-  and an add, and no section that's used is an add in another. Otherwise they're refused for the
-  first line that disagrees, with its word and file. Each section is kept once, at its last
-  appearance (R7).
-- Orders with mistakes are refused for the first one, with its word and line. Any other orders are
-  read as just the makes, losses and counts of batches that their lines hold. There has to be at
-  least one `make`.
-
-**A day's weights**, for a day that isn't refused as `too-heavy`:
-- Just the mixes that are ordered, or used by one that's made, are made, and each only once (R8).
-  Each is split by its own section's percentages.
-- Each weighs exactly its pieces, plus what the other mixes use of it, plus its loss (P5). The loss
-  is its percentage of that whole need, rounded up to a tenth (R9). No mix weighs over 1000000 g.
-- The mixes never have an `add` and a `use` of one name, unless the `add` is in that name's own mix
-  (P8).
-- Each flour and each add has one row, with all of its weight. There are no other rows. The total is
-  their sum, and equals all of the pieces and losses (P5).
-
-**A mix's batches** (R10), given the mix and the count:
-- Each batch has all of the mix's items, in order, and weighs their sum.
-- Each item is split equally among the batches by R3. So no batch is off its exact share of an item
-  by as much as a tenth of a gram, and the spare tenths go to the earliest.
-- Together, the batches take just what the whole mix does, of each item and in all.
-
-**The command**, taking it that its arguments and files were read correctly:
-- With GRAMS, all that it writes to standard output is one report, made from the formula that it
-  read and the weight that was asked for. So a formula with a mistake gives no weights.
-- It only refuses that formula for the reasons above. Its only other failures come from reading the
-  arguments, reading the input or writing the report.
-- With `day`, it only starts to write once it has planned a sheet from the orders and all of the
-  formulas that were named. So a file with a mistake gives no weights.
-- It exits with 0 just when nothing failed, including any write. With GRAMS, the whole report has
-  then been written. With `day`, it's only tested that the whole sheet has been.
-- The program's own code prints one error if anything fails, and otherwise none. Stet's runtime can
-  write to standard error too, as [Limits](#limits) says.
-- No input makes it panic, as an overflow or a bad index would. That assumes that memory lasts, and
-  that the system's own calls don't panic or hang.
-
-## What's only tested
-The models below are a second, plain version of the spec, which calls none of the program's code.
-They're in src/model.tests, src/model_reader.tests and src/model_day.tests.
-- Cutting the input into lines, and reading one line: comments, spaces, names, numbers and their
-  ranges. The claims use the program's own code for these, so they wouldn't notice a slip there.
-  They're compared with the models on generated formulas with slips and untidy layouts, on every
-  change of one byte in a sample, and on every short number and short file from small alphabets.
-- Telling a lone CR from a line end, and a stray byte order mark from the leading one. That a
-  refused character's mistake is `syntax`, and that a whole run is the same with any spaces. Each
-  character that the spec names is tried at every place in two samples, and the untidy layouts have
-  every space.
-- That no other character is refused or changed. Each one in Unicode is tried in a name, and at
-  each place in a fraction.
-- The order and text of the report, how an error's word and line are printed, and its exit code.
-  Whole runs are compared with the models on generated formulas, and with the spec's examples.
-- That the weights total GRAMS and the flour percentages 100.0 as they're printed (P4), on generated
-  formulas.
-- For a day: reading one line of the orders, and that no day within the limit is `too-heavy`. That
-  the whole sheet is written, with the right order and text, including its `= make` and `= into`
-  lines. Which file's failure comes first, and the name and word that it's printed with. Whole runs
-  are compared with the models on generated days, with stray orders, damaged orders and files that
-  disagree.
-- That the sheet prints each batch once, in order, under the right mix and with that mix's count.
-  The generated days that are compared with the models have `batches` lines.
-- That a sheet and its batches add up as they're printed (P5, R10), that reordering the files or the
-  orders never changes a weight (P6), and that a `batches` line changes no other line (P7), on
-  generated days.
-- By examples: the arguments, files that are missing or unreadable, the size limit, which bytes are
-  valid UTF-8, and output that can't be written. Inputs of the largest size, 1 MiB, are run through
-  the built program.
-
-Nothing rests on a check at run time alone. The `require`s and `panic`s that are left in the code
-are proved never to fail.
+To check it all, run `stet prove --thorough` and then `stet test --thorough --scripts`. The claims
+are beside the code in src/, and the tests of whole runs are in src/runs/, by subject. The scripts
+in test/ try the built program on real files, up to the largest size.
