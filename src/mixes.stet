@@ -115,6 +115,7 @@ pub proof fn batches_add_up(mix: Mix, count: BatchCount, batches: [Mix]) {
 
   claim batches.sum(batch => batch.weight.units) == mix.weight.units
 
+  // Each item's weights in the batches are an equal split, and a split adds up.
   prove every i, whole in mix.portions {
     batches.map(batch => batch.portions[i].weight.units)
       == shares.equal_parts(whole.weight.units, count)

@@ -28,7 +28,6 @@ pub fn scale(formula: Formula, dough_weight: DoughWeight) -> List<Mix> {
   }
 
   prove every mix in scaled { mix.loss is none }
-  prove needs.all_losses(scaled) == 0
   proof dough_is_not_used(scaled, formula.sections)
   scaled
 }

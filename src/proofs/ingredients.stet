@@ -31,10 +31,4 @@ proof fn kind_is_listed_once(kind: Kind, merged: [Portion], portions: [Portion])
   }
 
   claim lists_each_once(chosen, kind, portions)
-
-  prove every i in 0..chosen.size {
-    every j in 0..i {
-      first_place(portions, chosen[j]) < first_place(portions, chosen[i])
-    }
-  }
 }

@@ -51,7 +51,6 @@ proof fn losses_fit(made_mixes: [Mix], losses: Losses) {
   claim all_losses(made_mixes) <= losses.size * max_dough_weight.units
 
   lossy = made_mixes.filter(mix => mix.loss is not none)
-  prove all_losses(made_mixes) <= lossy.size * max_dough_weight.units
   pigeonhole(lossy, mix => mix.name, losses.keys())
 }
 
@@ -68,7 +67,6 @@ proof fn next_is_needed(
   claim if calls_for_all(asked, sections) { needed.has(sections[index].name) }
 
   name = sections[index].name
-  prove not is_made(made_mixes, name)
   prove if calls_for_all(asked, sections) { asked.has(name) or is_used(made_mixes, name) }
 }
 

@@ -5,7 +5,6 @@ proof fn dough_is_not_used(scaled: [Mix], sections: [Section]) {
   require needs.has_one_each(scaled, sections)
   claim weight_of(portions_in(scaled), :use, sections[0].name) == 0
 
-  prove not formula.any_lists(sections, :use, sections[0].name)
   prove every portion in portions_in(scaled) {
     formula.any_lists(sections, portion.kind, portion.name)
   }
