@@ -72,6 +72,11 @@ fn has_same_items(one: Section, other: Section) -> Bool {
 fn Shelf.with_section(take self, section: Section) -> Shelf {
   proved require has_no_conflict([section])
   claim if succeeds { result.sections == old @sections + [section] }
+  claim if succeeds {
+    not differs(old @sections, section)
+      and every at in 0..section.items.size { not conflicts(old @sections, section, at) }
+  }
+
   claim if fails {
     fails Failure.line(bad) and is_first_clash(old @sections, section, bad)
   }
